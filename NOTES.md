@@ -1,0 +1,17 @@
+# Notes
+
+## Open questions
+- **How large is an ordinary pencil error?** SPEC.md doesn't say. School marking usually allows
+  2 mm and 2°. The maps allow 3 mm, so that a line that's 2 mm out still misses a spot's cross, and
+  2° on top of that for a line that's ruled outward from one point.
+- **What is the distance to a shed, or to a slanting path?** It's taken from a dot on each landmark,
+  and at right angles from a line. The map says so.
+
+## Rules that must always hold
+1. Exactly one marked spot fits all the clues, and it's the one that the key names.
+2. Every clue is needed: leave any one out, and more than one spot fits.
+3. An ordinary pencil error never puts a spot on the other side of a clue's boundary.
+4. A yard in a clue is a yard on the scale bar, on the map and on the key.
+5. The key's lines are the clues' boundaries, and it shades just the ground that fits every clue.
+6. The student's map doesn't give the answer away.
+7. The same seed and level always give the same map, so a lost key can be made again.
