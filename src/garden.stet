@@ -1,0 +1,58 @@
+// A garden's plan: what stands in it, and where the terrier might have dug.
+import ./geometry { Line, Point, yard }
+
+// The north-west corner is at (0, 0).
+pub const width = 17 * yard
+pub const height = 13 * yard
+
+pub fn contains(point: Point) -> Bool { 0 <= point.x <= width and 0 <= point.y <= height }
+
+pub table LandmarkKind | label: Str    | is_tree: Bool {
+  oak                  | "oak"         | true
+  apple                | "apple tree"  | true
+  cherry               | "cherry tree" | true
+  pine                 | "pine"        | true
+  shed                 | "shed"        | false
+  kennel               | "kennel"      | false
+  birdbath             | "birdbath"    | false
+}
+
+// Something that's measured from a single point.
+pub data Landmark { kind: LandmarkKind, at: Point }
+
+pub table StraightKind | label: Str     | is_edge: Bool {
+  house                | "house"        | true
+  wall                 | "wall"         | true
+  hedge                | "hedge"        | true
+  back_fence           | "back fence"   | true
+  picket_fence         | "picket fence" | false
+  path                 | "path"         | false
+}
+
+// A step at right angles to a straight. Each is a Pythagorean triple, so that distances from the
+// straight, its parallels and its angle bisectors are all exact in whole numbers.
+pub data Normal { a: Step, b: Step, length: Step }
+  where length > 0, a * a + b * b == length * length
+
+type Step = Int where -50 <= it <= 50
+
+// A wall, a fence or a path, which runs from one side of the garden to the other.
+pub data Straight { kind: StraightKind, through: Point, normal: Normal }
+
+pub fn Straight.line(self) -> Line { Line.facing(@through, @normal.a, @normal.b) }
+
+// Returns the nearest point on the straight or its extension, to within a unit.
+pub fn Straight.foot(self, point: Point) -> Point {
+  offset = @line().offset(point)
+  squared = @normal.length * @normal.length
+  Point { x: point.x - @normal.a * offset / squared, y: point.y - @normal.b * offset / squared }
+}
+
+pub data Spot { letter: Char, at: Point }
+
+pub data Garden {
+  terrier: Text,
+  landmarks: List<Landmark>,
+  straights: List<Straight>,
+  spots: List<Spot>,
+}
