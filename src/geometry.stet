@@ -19,6 +19,10 @@ pub fn Point.is_within(self, distance: Int, other: Point) -> Bool {
   @squared_distance(other) <= distance * distance
 }
 
+pub fn Point.halfway_to(self, other: Point) -> Point {
+  Point { x: (@x + other.x) / 2, y: (@y + other.y) / 2 }
+}
+
 // The points where a·x + b·y + c is 0.
 pub data Line { a: Int, b: Int, c: Int }
 

@@ -1,0 +1,76 @@
+// The lines and circles that a student draws for a clue, and how far a spot has to keep from them.
+import ./clues { Clue }
+import ./garden { Straight }
+import ./geometry { Circle, Line, Point, millimetre, yard }
+
+// How far from its true place a pencil line may be.
+pub const pencil_error = 3 * millimetre
+
+// A line that's ruled 2° askew strays by less than one part in this many.
+const drift = 28
+
+// A line with a pivot is ruled outward from that point, so its error grows with the distance.
+pub type Boundary = circle(Circle) | line(line: Line, pivot: Point?)
+
+pub fn boundaries(clue: Clue) -> List<Boundary> {
+  match clue {
+    :around(_, yards, landmark) => [:circle(Circle { centre: landmark.at, radius: yards * yard })]
+    :beside(_, yards, straight) => {
+      line = straight.line()
+      shift = yards * yard * straight.normal.length
+      [
+        :line(Line { ..line, c: line.c - shift }, none),
+        :line(Line { ..line, c: line.c + shift }, none),
+      ]
+    }
+    :nearer(near, far) => [:line(Line.between(near.at, far.at), near.at.halfway_to(far.at))]
+    :nearer_straight(near, far) => {
+      corner = near.line().crossing(far.line())
+      [:line(angle_bisector(near, far, 1), corner), :line(angle_bisector(near, far, -1), corner)]
+    }
+    :further(way, landmark) => [:line(Line.facing(landmark.at, way.dx, way.dy), landmark.at)]
+    :toward(_, landmark) => [
+      :line(Line.facing(landmark.at, 1, 1), landmark.at),
+      :line(Line.facing(landmark.at, 1, -1), landmark.at),
+    ]
+  }
+}
+
+// Two straights have two bisectors, and `sign` chooses one.
+fn angle_bisector(first: Straight, second: Straight, sign: Int) -> Line {
+  (one, other) = (first.line(), second.line())
+  (one_weight, other_weight) = (second.normal.length, sign * first.normal.length)
+  Line {
+    a: one.a * one_weight + other.a * other_weight,
+    b: one.b * one_weight + other.b * other_weight,
+    c: one.c * one_weight + other.c * other_weight,
+  }
+}
+
+pub fn Boundary.is_clear_of(self, point: Point) -> Bool {
+  match self {
+    :circle(circle) => circle.is_clear_of(point, pencil_error)
+    :line(line, none) => line.is_clear_of(point, pencil_error)
+    :line(line, some(pivot)) =>
+      line.is_clear_of(point, pencil_error + point.squared_distance(pivot).isqrt() / drift + 1)
+  }
+}
+
+// Returns whether every reasonably careful student will agree about the clue at this point.
+pub fn is_clear_cut(clue: Clue, point: Point) -> Bool {
+  boundaries(clue).all(boundary => boundary.is_clear_of(point)) and not needs_extension(clue, point)
+}
+
+// Returns whether the point is only close to a straight by way of its extension past the garden. A
+// student might fairly measure to the straight's end instead, and get the other answer.
+fn needs_extension(clue: Clue, point: Point) -> Bool {
+  match clue {
+    :beside(reach, _, straight) =>
+      clue.fits(point) == (reach is :within) and not garden.contains(straight.foot(point))
+    :nearer_straight(near, far) => {
+      nearest = if clue.fits(point) { near } else { far }
+      not garden.contains(nearest.foot(point))
+    }
+    :around(..) | :nearer(..) | :further(..) | :toward(..) => false
+  }
+}
