@@ -1,0 +1,72 @@
+// A fair puzzle. This module is the only way to make one, so whatever is drawn has passed its
+// check.
+import ./boundaries { is_clear_cut }
+import ./clues { Clue }
+import ./garden { Garden, Spot }
+import ./geometry { Point }
+
+// `bone` is an index into the garden's spots.
+pub type Puzzle {
+  pub readonly plan: Garden,
+  pub readonly clues: List<Clue>,
+  pub readonly bone: Size,
+}
+  claim @bone < @plan.spots.size
+
+  // The bone's spot fits every clue, and no other spot does.
+  claim every i, spot in @plan.spots {
+    (every clue in @clues { clue.fits(spot.at) }) == (i == @bone)
+  }
+
+  // Every clue is needed, since there's a spot that no other clue rules out.
+  claim every i in 0..@clues.size {
+    any spot in @plan.spots { fails_only(@clues, i, spot.at) }
+  }
+
+  // No spot is close to any clue's boundary.
+  claim every clue in @clues {
+    every spot in @plan.spots { is_clear_cut(clue, spot.at) }
+  }
+
+spec fn fails_only(clues: [Clue], failed: Int, point: Point) -> Bool {
+  every i, clue in clues { clue.fits(point) == (i != failed) }
+}
+
+// Returns none unless these clues make a fair puzzle whose answer is `bone`.
+pub fn Puzzle.checked(plan: Garden, clues: [Clue], bone: Size) -> Puzzle? {
+  claim if result is some(puzzle) { puzzle.clues == clues and puzzle.bone == bone }
+
+  if bone >= plan.spots.size { return none }
+  for i, spot in plan.spots {
+    if clues.all(clue => clue.fits(spot.at)) != (i == bone) { return none }
+  }
+
+  for i in 0..clues.size {
+    if not plan.spots.any(spot => is_ruled_out_only_by(clues, i, spot.at)) { return none }
+  }
+
+  if not clues.all(clue => plan.spots.all(spot => is_clear_cut(clue, spot.at))) { return none }
+  Puzzle { plan, clues, bone }
+}
+
+fn is_ruled_out_only_by(clues: [Clue], failed: Int, point: Point) -> Bool {
+  claim result == fails_only(clues, failed, point)
+
+  for i, clue in clues {
+    if clue.fits(point) != (i != failed) { return false }
+  }
+
+  true
+}
+
+pub fn Puzzle.answer(self) -> Spot { @plan.spots[@bone] }
+
+// Returns the spots that clue `index` rules out, for a student who takes the clues in order.
+pub fn Puzzle.ruled_out_by(self, index: Size) -> List<Spot> {
+  require index < @clues.size
+  claim result.size > 0
+
+  @plan.spots.filter(
+    spot => not @clues[index].fits(spot.at) and @clues[..index].all(clue => clue.fits(spot.at))
+  )
+}
