@@ -1,4 +1,4 @@
-// A garden's plan: what stands in it, and where the terrier might have dug.
+// A garden's plan: what stands in it, and what runs across it.
 import ./geometry { Line, Point, yard }
 
 // The north-west corner is at (0, 0).
@@ -48,11 +48,4 @@ pub fn Straight.foot(self, point: Point) -> Point {
   Point { x: point.x - @normal.a * offset / squared, y: point.y - @normal.b * offset / squared }
 }
 
-pub data Spot { letter: Char, at: Point }
-
-pub data Garden {
-  terrier: Text,
-  landmarks: List<Landmark>,
-  straights: List<Straight>,
-  spots: List<Spot>,
-}
+pub data Garden { terrier: Text, landmarks: List<Landmark>, straights: List<Straight> }

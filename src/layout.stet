@@ -1,14 +1,9 @@
 // Lays out a garden at random, with room on the paper for every picture and label.
 import random { Rng }
-import ./garden { Garden, Landmark, LandmarkKind, Normal, Spot, Straight, StraightKind }
+import ./garden { Garden, Landmark, LandmarkKind, Normal, Straight, StraightKind }
 import ./geometry { Point, millimetre, yard }
 
 const terriers: List<Text> = ["Biscuit", "Pickle", "Scrap", "Tuppence", "Bramble", "Digby", "Midge"]
-
-// I and O are left out, since they look like numbers.
-const letters = "ABCDEFGHJKLMNPQRSTUVWXYZ"
-
-pub type SpotCount = Int where 1 <= it <= 24
 
 // From 13° to 28° off square.
 const slants = [(15, 8, 17), (24, 7, 25), (35, 12, 37), (12, 5, 13), (40, 9, 41)]
@@ -16,13 +11,15 @@ const slants = [(15, 8, 17), (24, 7, 25), (35, 12, 37), (12, 5, 13), (40, 9, 41)
 // How many places are tried for one thing before the garden is given up as too crowded.
 const placing_tries = 200
 
+// About four to the square yard.
+const ground_samples = 800
+
 // Returns none if things fell so that the rest won't fit.
-pub fn lay_out(edit rng: Rng, spot_count: SpotCount) -> Garden? {
+pub fn lay_out(edit rng: Rng) -> Garden? {
   terrier = terriers[rng.below(terriers.size)]
   straights = edges(edit rng) + crossing_straights(edit rng)
   landmarks = try place_landmarks(edit rng, straights)
-  spots = try place_spots(edit rng, spot_count, straights, landmarks)
-  Garden { terrier, landmarks, straights, spots }
+  Garden { terrier, landmarks, straights }
 }
 
 // Each edge's normal points out of the garden.
@@ -77,28 +74,17 @@ fn place_landmarks(edit rng: Rng, straights: [Straight]) -> List<Landmark>? {
   landmarks
 }
 
-fn place_spots(
-  edit rng: Rng,
-  count: SpotCount,
-  straights: [Straight],
-  landmarks: [Landmark],
-) -> List<Spot>? {
+// Returns places, in a random order, where there's room to mark a spot. They may be close together.
+pub fn open_ground(edit rng: Rng, plan: Garden) -> List<Point> {
   var places = List<Point>()
-  for _ in 0..count {
-    places.push(
-      try find_place(
-        edit rng,
-        7 * millimetre,
-        point => is_off_straights(point, straights, 9 * millimetre)
-          and landmarks.all(landmark => is_off_landmark(point, landmark))
-          and places.all(other => not point.is_within(15 * millimetre, other)),
-      )
-    )
+  for _ in 0..ground_samples {
+    point = random_point(edit rng, inset: 7 * millimetre)
+    is_open = is_off_straights(point, plan.straights, 9 * millimetre)
+      and plan.landmarks.all(landmark => is_off_landmark(point, landmark))
+    if is_open { places.push(point) }
   }
 
-  // Lettering from west to east makes a spot easy to find, and says nothing about the answer.
-  places.sort_by(place => (place.x, place.y))
-  List.filled_by(places.size, i => Spot { letter: Char(letters[i]), at: places[i] })
+  places
 }
 
 fn is_off_straights(point: Point, straights: [Straight], gap: Int) -> Bool {

@@ -2,30 +2,33 @@
 // check.
 import ./boundaries { is_clear_cut }
 import ./clues { Clue }
-import ./garden { Garden, Spot }
+import ./garden { Garden }
 import ./geometry { Point }
 
-// `bone` is an index into the garden's spots.
+pub data Spot { letter: Char, at: Point }
+
+// `bone` is an index into `spots`.
 pub type Puzzle {
   pub readonly plan: Garden,
+  pub readonly spots: List<Spot>,
   pub readonly clues: List<Clue>,
   pub readonly bone: Size,
 }
-  claim @bone < @plan.spots.size
+  claim @bone < @spots.size
 
   // The bone's spot fits every clue, and no other spot does.
-  claim every i, spot in @plan.spots {
+  claim every i, spot in @spots {
     (every clue in @clues { clue.fits(spot.at) }) == (i == @bone)
   }
 
   // Every clue is needed, since there's a spot that no other clue rules out.
   claim every i in 0..@clues.size {
-    any spot in @plan.spots { fails_only(@clues, i, spot.at) }
+    any spot in @spots { fails_only(@clues, i, spot.at) }
   }
 
   // No spot is close to any clue's boundary.
   claim every clue in @clues {
-    every spot in @plan.spots { is_clear_cut(clue, spot.at) }
+    every spot in @spots { is_clear_cut(clue, spot.at) }
   }
 
 spec fn fails_only(clues: [Clue], failed: Int, point: Point) -> Bool {
@@ -33,23 +36,21 @@ spec fn fails_only(clues: [Clue], failed: Int, point: Point) -> Bool {
 }
 
 // Returns none unless these clues make a fair puzzle whose answer is `bone`.
-pub fn Puzzle.checked(plan: Garden, clues: [Clue], bone: Size) -> Puzzle? {
-  claim if result is some(puzzle) { puzzle.clues == clues and puzzle.bone == bone }
-
-  if bone >= plan.spots.size { return none }
-  for i, spot in plan.spots {
+pub fn Puzzle.checked(plan: Garden, spots: [Spot], clues: [Clue], bone: Size) -> Puzzle? {
+  if bone >= spots.size { return none }
+  for i, spot in spots {
     if clues.all(clue => clue.fits(spot.at)) != (i == bone) { return none }
   }
 
   for i in 0..clues.size {
-    if not plan.spots.any(spot => is_ruled_out_only_by(clues, i, spot.at)) { return none }
+    if not spots.any(spot => is_ruled_out_only_by(clues, i, spot.at)) { return none }
   }
 
-  if not clues.all(clue => plan.spots.all(spot => is_clear_cut(clue, spot.at))) { return none }
-  Puzzle { plan, clues, bone }
+  if not clues.all(clue => spots.all(spot => is_clear_cut(clue, spot.at))) { return none }
+  Puzzle { plan, spots, clues, bone }
 }
 
-fn is_ruled_out_only_by(clues: [Clue], failed: Int, point: Point) -> Bool {
+pub fn is_ruled_out_only_by(clues: [Clue], failed: Int, point: Point) -> Bool {
   claim result == fails_only(clues, failed, point)
 
   for i, clue in clues {
@@ -59,14 +60,14 @@ fn is_ruled_out_only_by(clues: [Clue], failed: Int, point: Point) -> Bool {
   true
 }
 
-pub fn Puzzle.answer(self) -> Spot { @plan.spots[@bone] }
+pub fn Puzzle.answer(self) -> Spot { @spots[@bone] }
 
 // Returns the spots that clue `index` rules out, for a student who takes the clues in order.
 pub fn Puzzle.ruled_out_by(self, index: Size) -> List<Spot> {
   require index < @clues.size
   claim result.size > 0
 
-  @plan.spots.filter(
+  @spots.filter(
     spot => not @clues[index].fits(spot.at) and @clues[..index].all(clue => clue.fits(spot.at))
   )
 }

@@ -1,0 +1,42 @@
+table clue_count(level: Level) -> Int {
+  :easy   => 3
+  :medium => 4
+  :hard   => 5
+}
+
+test "every seed has a puzzle, and always the same one" (seed: u32, level: Level) {
+  puzzle = make_puzzle(seed, level)
+  expect puzzle.clues.size == clue_count(level) and puzzle.spots.size == level.spot_count
+
+  again = make_puzzle(seed, level)
+  expect again.plan == puzzle.plan and again.spots == puzzle.spots and again.clues == puzzle.clues
+}
+
+test "no letter is a good guess" {
+  var wins = Map<Char, Int>()
+  for seed in 0..200 {
+    wins.increment(make_puzzle(u32(seed), :easy).answer().letter)
+  }
+
+  expect wins.size == 10 and wins.values().all(count => count <= 40)
+}
+
+test "enough gardens will do that the search never comes near giving up" {
+  var rng = random.new(1), found = 0
+  level = each(Level.all)
+  for _ in 0..200 {
+    if try_garden(edit rng, level) is not none { found += 1 }
+  }
+
+  expect found >= 50
+}
+
+test "spots are in the garden, well apart, and have a letter each" (seed: u32, level: Level) {
+  spots = make_puzzle(seed, level).spots
+  for i, spot in spots {
+    expect garden.contains(spot.at)
+    expect spots[..i].all(
+      other => other.letter != spot.letter and not spot.at.is_within(yard, other.at)
+    )
+  }
+}
