@@ -75,7 +75,7 @@ fn choose_clues(edit rng: Rng, pools: [List<Clue>], ground: [Point], bone: Point
   for pool in pools {
     var options = pool.filter(clue => clue.fits(bone) and is_clear_cut(clue, bone))
     rng.shuffle(edit options)
-    chosen.push(try options.first_where(clue => has_decoys(chosen + [clue], ground)))
+    chosen.push(try options.first_where(clue => has_decoys(copy chosen + [clue], ground)))
   }
 
   rng.shuffle(edit chosen)

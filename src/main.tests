@@ -1,0 +1,40 @@
+// These tests run the real main on a simulated machine.
+import server/scenarios { CommandResult, read_file, run_command }
+
+fn with_tool(scene: fn()) { scenarios.run(main, autostart: false, scene) }
+
+test "the map is printed, or saved if there's a name for it" with scenarios {
+  with_tool(() => {
+    printed = run_command("--seed 7")
+    expect printed.exit_code == 0 and printed.stderr == ""
+    expect printed.stdout.starts_with("<svg ") and printed.stdout.ends_with("</svg>\n")
+    expect printed.stdout.contains(">Seed 7, medium<")
+
+    expect run_command("--seed 7 -o map.svg") == CommandResult {}
+    expect read_file("map.svg") == printed.stdout
+  })
+}
+
+test "a random map can be made again from the seed that's printed on it" with scenarios {
+  with_tool(() => {
+    map = run_command("--level easy").stdout
+    (_, some(rest)) = map.cut_text(">Seed ") else panic("the map has no seed")
+    expect run_command("--level easy --seed {rest.cut(',').0}").stdout == map
+  })
+}
+
+test "a wrong option is refused" with scenarios {
+  with_tool(() => {
+    refused = run_command(each("--seed -1", "--seed 4294967296", "--level fiendish", "map.svg"))
+    expect refused.exit_code == 2 and refused.stdout == ""
+  })
+}
+
+test "a sheet that can't be saved is reported" with scenarios {
+  with_tool(() => {
+    expect run_command("-o nowhere/map.svg") == CommandResult {
+      exit_code: 1,
+      stderr: "bone: \"nowhere/map.svg\": no such file or folder\n",
+    }
+  })
+}
