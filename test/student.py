@@ -1,0 +1,140 @@
+#!/usr/bin/env python3
+"""Solves the built program's maps as a student would, knowing only what's printed on them.
+
+It shares nothing with the program. It measures in millimetres of paper, takes its yard from the
+scale bar and reads the clues as English.
+"""
+import math
+import os
+import re
+import subprocess
+import xml.etree.ElementTree as ElementTree
+
+SEEDS = [*range(100), 2**32 - 1]
+LEVELS = {"easy": (3, 10), "medium": (4, 15), "hard": (5, 20)}
+PENCIL_ERROR = 3.0
+NUMBERS = dict(two=2, three=3, four=4, five=5, six=6, seven=7, eight=8, nine=9)
+COMPASS = ["north", "north-east", "east", "south-east", "south", "south-west", "west", "north-west"]
+
+
+def numbers(text):
+    return [float(number) for number in re.findall(r"-?[\d.]+", text)]
+
+
+def points(text):
+    values = numbers(text)
+    return [complex(x, y) for x, y in zip(values[::2], values[1::2])]
+
+
+def having(element, name):
+    return element.findall(f".//*[@class='{name}']")
+
+
+class Sheet:
+    """A printed page. A point is a complex number of millimetres from the garden's corner."""
+
+    def __init__(self, path):
+        self.root = ElementTree.parse(path).getroot()
+        _, _, width, height = numbers(self.root.get("viewBox"))
+        assert (self.root.get("width"), self.root.get("height")) == ("210mm", "279mm")
+        self.unit = 210 / width
+        assert math.isclose(self.unit, 279 / height)
+
+        [garden] = having(self.root, "garden")
+        self.corner = self.position(garden)
+        self.spots = {self.name(spot): self.position(spot) for spot in having(garden, "spot")}
+        self.features = {self.name(dot): self.position(dot) for dot in having(garden, "landmark")}
+        for straight in having(garden, "straight"):
+            self.features[self.name(straight)] = self.points(straight.find("{*}path").get("d"))
+        self.clues = [clue.text for clue in having(self.root, "clue")]
+        self.yard = self.read_scale()
+
+    def name(self, element):
+        [name] = having(element, "name")
+        return name.text
+
+    def points(self, text):
+        return [point * self.unit for point in points(text)]
+
+    def position(self, element):
+        assert re.fullmatch(r"translate\([^)]*\)", element.get("transform"))
+        return self.points(element.get("transform"))[0]
+
+    def read_scale(self):
+        [scale] = having(self.root, "scale")
+        self.position(scale)
+        marks = {int(mark.text): float(mark.get("x")) for mark in having(scale, "mark")}
+        blocks = scale.findall("{*}rect")
+        assert len(blocks) == 10
+        for i, block in enumerate(blocks):
+            left, width = float(block.get("x")), float(block.get("width"))
+            assert (left, left + width) == (marks[i], marks[i + 1]) and width == marks[1]
+        return marks[1] * self.unit
+
+    def distance(self, point, name, to_ends):
+        feature = self.features[name]
+        if isinstance(feature, complex):
+            return abs(point - feature)
+        start, end = feature
+        along = ((point - start) / (end - start)).real
+        if to_ends:
+            along = min(max(along, 0), 1)
+        return abs(point - (start + along * (end - start)))
+
+    def bearing(self, point, name):
+        step = point - self.features[name]
+        return math.degrees(math.atan2(step.real, -step.imag))
+
+    def fits(self, clue, point, to_ends=False):
+        """With to_ends, a straight stops where it's drawn to, and isn't extended."""
+        if found := re.fullmatch(r"It is within (\w+) yards of the (.+)\.", clue):
+            return self.distance(point, found[2], to_ends) <= NUMBERS[found[1]] * self.yard
+        if found := re.fullmatch(r"It is more than (\w+) yards from the (.+)\.", clue):
+            return self.distance(point, found[2], to_ends) > NUMBERS[found[1]] * self.yard
+        if found := re.fullmatch(r"It is nearer the (.+) than the (.+)\.", clue):
+            return self.distance(point, found[1], to_ends) < self.distance(point, found[2], to_ends)
+        if found := re.fullmatch(r"It is further (\w+) than the (.+)\.", clue):
+            return (self.bearing(point, found[2]) - 45 * COMPASS.index(found[1]) + 90) % 360 < 180
+        found = re.fullmatch(r"Seen from the (.+), it is between (.+) and (.+)\.", clue)
+        first, last = 45 * COMPASS.index(found[2]), 45 * COMPASS.index(found[3])
+        assert (last - first) % 360 == 90
+        return (self.bearing(point, found[1]) - first) % 360 < 90
+
+    def survivors(self, clues):
+        return [letter for letter, at in self.spots.items() if all(self.fits(c, at) for c in clues)]
+
+
+def ring(centre, radius, count=24):
+    return [centre + radius * 1j ** (4 * i / count) for i in range(count)]
+
+
+def solve(sheet, level):
+    """Checks that the map is fair, and returns its answer."""
+    assert (len(sheet.clues), len(sheet.spots)) == LEVELS[level]
+    assert math.isclose(sheet.yard, 10), "a yard isn't the centimetre that the sheet says it is"
+    [answer] = sheet.survivors(sheet.clues)
+    for clue in sheet.clues:
+        assert len(sheet.survivors([c for c in sheet.clues if c != clue])) > 1, f"spare: {clue}"
+        for letter, at in sheet.spots.items():
+            verdicts = {sheet.fits(clue, near) for near in ring(at, PENCIL_ERROR - 0.01)}
+            verdicts |= {sheet.fits(clue, at), sheet.fits(clue, at, to_ends=True)}
+            assert len(verdicts) == 1, f"{letter} is too close to call: {clue}"
+
+    looks = set()
+    for spot in having(sheet.root, "spot"):
+        markup = ElementTree.tostring(spot, encoding="unicode").strip()
+        looks.add(re.sub(r"translate\([^)]*\)|>[A-Z]<", "", markup))
+    assert len(looks) == 1, "one spot is drawn differently"
+    return answer
+
+
+def make(seed, level):
+    command = [os.environ["PROGRAM"], "--seed", str(seed), "--level", level, "-o", "map.svg"]
+    subprocess.run(command, check=True)
+
+
+for level in LEVELS:
+    for seed in SEEDS:
+        print(f"seed {seed}, {level}")
+        make(seed, level)
+        solve(Sheet("map.svg"), level)
