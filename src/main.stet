@@ -1,12 +1,14 @@
 // The command, which makes one puzzle and prints or saves its sheets.
 import cli
 import io
+import ./key
 import ./search { Level }
 import ./sheet
 
-// Makes a ruler-and-compass treasure map, as SVG.
+// Makes a ruler-and-compass treasure map and its key, as SVG.
 data Options {
   out: cli.File?,          // where to save the student's map, in place of printing it
+  key: cli.File?,          // where to save the teacher's key
   level: Level = :medium,  // 3, 4 or 5 clues
   seed: u32?,              // which map to make, or else one at random
 }
@@ -20,14 +22,32 @@ const fresh_seeds = 1_000_000
 
 fn main() -> u8 {
   options = cli.read<Options>("bone") catch e { return cli.report(e) }
+  run(options) catch e {
+    return match e {
+      SameFile(_) => cli.report(cli.invalid("bone", "--out and --key name the same file"))
+      io.Error(reason) => io.report(1, "bone: {reason}")
+    }
+  }
+
+  0
+}
+
+type SameFile {}
+
+fn run(options: Options) {
   seed = options.seed else u32(Random.below(fresh_seeds))
   puzzle = search.make_puzzle(seed, options.level)
   edition = "Seed {seed}, {options.level.name}"
 
+  // The map goes first. Two names for one file can only be told once it exists, and by then it
+  // should hold the sheet that's safe to hand out.
   map = sheet.map(puzzle.plan, puzzle.spots, puzzle.clues, edition)
-  io.save_or_print(options.out?.path(), add => add(map)) catch e {
-    return io.report(1, "bone: {e}")
+  io.save_or_print(options.out?.path(), add => add(map))
+
+  key_file = options.key else return
+  if options.out is some(map_file) and io.is_same_file(map_file.path(), key_file.path()) {
+    fail SameFile {}
   }
 
-  0
+  io.save_or_print(key_file.path(), add => add(key.key(puzzle, edition)))
 }

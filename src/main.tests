@@ -38,3 +38,23 @@ test "a sheet that can't be saved is reported" with scenarios {
     }
   })
 }
+
+test "the key is saved beside the same map, whose own sheet has no working" with scenarios {
+  with_tool(() => {
+    map = run_command("--seed 7").stdout
+    expect run_command("--seed 7 --key key.svg") == CommandResult { stdout: map }
+
+    saved_key = read_file("key.svg") else panic("there's no key")
+    for giveaway in ["Key: ", "Rules out", "'answer'", "'shade'", "'boundary'"] {
+      expect saved_key.contains(giveaway) and not map.contains(giveaway)
+    }
+  })
+}
+
+test "the key never takes the map's place" with scenarios {
+  with_tool(() => {
+    refused = run_command("--seed 7 -o sheet.svg --key {each("sheet.svg", "./sheet.svg")}")
+    expect refused.exit_code == 2 and refused.stderr.contains("name the same file")
+    expect read_file("sheet.svg") == run_command("--seed 7").stdout
+  })
+}

@@ -1,7 +1,7 @@
 // Plain shapes for SVG. Drawing uses floats, since nothing here decides a puzzle's answer.
 import markup
 import ./garden
-import ./geometry { Line, Point }
+import ./geometry { Circle, Line, Point }
 
 pub const ink = "#2b2620"
 
@@ -11,7 +11,20 @@ pub fn Vector.of(point: Point) -> Vector { Vector { x: F64(point.x), y: F64(poin
 pub fn Vector.plus(self, other: Vector) -> Vector { Vector { x: @x + other.x, y: @y + other.y } }
 pub fn Vector.minus(self, other: Vector) -> Vector { Vector { x: @x - other.x, y: @y - other.y } }
 pub fn Vector.times(self, factor: F64) -> Vector { Vector { x: @x * factor, y: @y * factor } }
+pub fn Vector.dot(self, other: Vector) -> F64 { @x * other.x + @y * other.y }
 pub fn Vector.distance(self, other: Vector) -> F64 { (@x - other.x).hypot(@y - other.y) }
+
+// Returns the step of length 1 that's this far clockwise from east.
+pub fn Vector.at_degrees(degrees: F64) -> Vector {
+  Vector { x: degrees.to_radians().cos(), y: degrees.to_radians().sin() }
+}
+
+pub fn Vector.rounded(self) -> Point {
+  Point {
+    x: @x.round().to_int() else panic("the point is on the paper"),
+    y: @y.round().to_int() else panic("the point is on the paper"),
+  }
+}
 
 // Returns the step of length 1 that leads toward `other`.
 pub fn Vector.heading(self, other: Vector) -> Vector {
@@ -43,6 +56,12 @@ pub fn Segment.shifted(self, step: Vector) -> Segment {
 }
 
 pub fn Segment.outline(self) -> Text { "M {@from.pair()} L {@to.pair()}" }
+
+pub fn circle_outline(circle: Circle) -> Text {
+  (x, y, radius) = (circle.centre.x, circle.centre.y, circle.radius)
+  half = "A {radius} {radius} 0 0 1"
+  "M {x - radius} {y} {half} {x + radius} {y} {half} {x - radius} {y} Z"
+}
 
 pub const garden_corners: List<Vector> = [
   Vector { x: 0.0, y: 0.0 },

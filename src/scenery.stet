@@ -32,6 +32,25 @@ pub fn spot(marked: Spot, colour: Str) -> Html {
     """
 }
 
+// Returns points that between them cover the pictures, the names and the spots.
+pub fn busy_places(plan: Garden, spots: [Spot]) -> List<Vector> {
+  var places = spots.map(marked => Vector.of(marked.at).plus(Vector { x: 15.0, y: -10.0 }))
+  places.append(plan.straights.map(straight => Vector.of(straight.through)))
+  for shift in [-50.0, 50.0] {
+    for landmark in plan.landmarks {
+      for down in [0.0, 90.0] {
+        places.push(Vector.of(landmark.at).plus(Vector { x: shift, y: down }))
+      }
+    }
+
+    for straight in plan.straights {
+      places.push(name_place(straight).plus(extent(straight).heading().times(shift)))
+    }
+  }
+
+  places
+}
+
 pub fn placed(at: Vector, picture: Html) -> Html {
   "<g transform='translate({at.pair()})'>{picture}</g>\n"
 }
@@ -79,7 +98,7 @@ fn named_line(straight: Straight) -> Html {
 
 // Returns the middle of a straight's name. Inside the garden, that's along its longer arm from
 // where the path crosses the fence.
-pub fn name_place(straight: Straight) -> Vector {
+fn name_place(straight: Straight) -> Vector {
   through = Vector.of(straight.through)
   if straight.kind.is_edge { return through.plus(outward(straight).times(74.0)) }
 

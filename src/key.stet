@@ -1,0 +1,143 @@
+// The teacher's key: the same map at the same scale, with each clue drawn and the answer marked.
+import markup
+import ./boundaries { boundaries }
+import ./clues { Clue }
+import ./garden
+import ./geometry { Circle }
+import ./pen { Segment, Vector, ink }
+import ./pictures
+import ./puzzle { Puzzle }
+import ./scenery
+import ./shading
+import ./sheet { Page }
+
+// One for each clue. Each line has its clue's number too, for a key that's printed in grey.
+const colours: List<Text> = ["#1565b0", "#c62f45", "#12805c", "#7b45a8", "#a85f00"]
+
+const ruled_out_colour = "#7d7871"
+
+pub fn key(puzzle: Puzzle, edition: Str) -> Text {
+  answer = puzzle.answer()
+  crosses = puzzle.spots.map(
+    spot => scenery.spot(spot, if spot == answer { ink } else { ruled_out_colour })
+  )
+
+  Page {
+    title: "Key: the bone is at {answer.letter}",
+    introduction: [
+      "{puzzle.plan.terrier}'s garden, at the same scale as the map. Lay one over the other to mark it.",
+      "The shaded ground fits all of the clues.",
+    ],
+    drawing: """
+      {scenery.background(puzzle.plan)}
+      {shading.shade(puzzle.clues, "#ffd23f")}
+      {drawn_clues(puzzle.clues)}
+      {scenery.foreground(puzzle.plan)}
+      {crosses}
+      <circle class='answer' cx='{answer.at.x}' cy='{answer.at.y}' r='19' fill='none' stroke='{ink}' stroke-width='4'/>
+      {badges(puzzle)}
+      """,
+    words: workings(puzzle),
+    edition,
+  }.svg()
+}
+
+// The part of a boundary that's worth drawing.
+type Curve = circle(Circle) | segment(Segment)
+
+fn curves(clue: Clue) -> List<Curve> {
+  boundaries(clue).filter_map(boundary => match boundary {
+    :circle(circle) => some(Curve.circle(circle))
+    :line(line, _) =>
+      pen.in_garden(line).map(segment => Curve.segment(bounding_part(clue, segment)))
+  })
+}
+
+// A quarter turn is bounded by just half of each diagonal through its landmark.
+fn bounding_part(clue: Clue, segment: Segment) -> Segment {
+  :toward(direction, landmark) = clue else return segment
+  ahead = Vector { x: F64(direction.dx), y: F64(direction.dy) }
+  end = if segment.heading().dot(ahead) > 0.0 { segment.to } else { segment.from }
+  Segment { from: Vector.of(landmark.at), to: end }
+}
+
+fn Curve.outline(self) -> Text {
+  match self {
+    :circle(circle) => pen.circle_outline(circle)
+    :segment(segment) => segment.outline()
+  }
+}
+
+// Returns points that are spread along the curve, away from the garden's edges.
+fn Curve.samples(self) -> List<Vector> {
+  count = 90
+  points = List.filled_by(count, i => {
+    fraction = F64(i) / F64(count)
+    match self {
+      :circle(circle) =>
+        Vector.of(circle.centre).plus(Vector.at_degrees(360.0 * fraction).times(F64(circle.radius)))
+      :segment(segment) => segment.from.part_way(segment.to, fraction)
+    }
+  })
+
+  points.filter(
+    point => 30.0 < point.x < F64(garden.width) - 30.0
+      and 30.0 < point.y < F64(garden.height) - 30.0
+  )
+}
+
+fn drawn_clues(clues: [Clue]) -> Html {
+  drawn = List<Html>.filled_by(clues.size, i => {
+    strokes = curves(clues[i]).map(curve => pen.stroke(curve.outline(), colours[i], 5))
+    "<g class='boundary'>{strokes}</g>\n"
+  })
+
+  """
+    <clipPath id='garden'><rect width='{garden.width}' height='{garden.height}'/></clipPath>
+    <g clip-path='url(#garden)'>{drawn}</g>
+    """
+}
+
+// Numbers each curve at the point that's furthest from everything else.
+fn badges(puzzle: Puzzle) -> List<Html> {
+  var taken = scenery.busy_places(puzzle.plan, puzzle.spots), drawn = List<Html>()
+  for i, clue in puzzle.clues {
+    other_lines = puzzle.clues
+      .filter(other => other != clue)
+      .flat_map(curves)
+      .flat_map(curve => curve.samples())
+    for curve in curves(clue) {
+      // A curve that only clips a corner has no room for a number.
+      place = curve.samples()
+          .max_by(point => min(room(point, taken), 2.0 * room(point, other_lines)))
+        else continue
+      drawn.push(scenery.placed(place, sheet.badge(i, colours[i])))
+      taken.push(place)
+    }
+  }
+
+  drawn
+}
+
+fn room(point: Vector, others: [Vector]) -> F64 {
+  others.map(other => point.distance(other)).min() else F64.infinity()
+}
+
+// Lists the clues, each with the spots that it's the first to rule out.
+fn workings(puzzle: Puzzle) -> Html {
+  var rows = List<Html>(), y = sheet.words_top
+  for i, clue in puzzle.clues {
+    letters = puzzle.ruled_out_by(i).map(spot => "{spot.letter}").join(", ")
+    rows.push("""
+      {sheet.clue_line(i, clue, y, colours[i])}
+      <text class='working' x='{sheet.left_margin + 70}' y='{y + 42}' font-size='30'>Rules out {letters}.</text>
+      """)
+    y += 104
+  }
+
+  """
+    {rows}
+    <g transform='translate({sheet.left_margin + 24} {y - 4}) rotate(-30) scale(0.55)'>{pictures.bone}</g>
+    <text x='{sheet.left_margin + 70}' y='{y + 10}' font-size='42' font-weight='bold'>That leaves {puzzle.answer().letter}.</text>
+    """
+}
