@@ -1,5 +1,6 @@
 #!/usr/bin/env python3
-"""Solves the built program's maps as a student would, knowing only what's printed on them.
+"""Solves the built program's maps as a student would, knowing only what's printed on them,
+and then compares the key with its own working.
 
 It shares nothing with the program. It measures in millimetres of paper, takes its yard from the
 scale bar and reads the clues as English.
@@ -128,13 +129,98 @@ def solve(sheet, level):
     return answer
 
 
-def make(seed, level):
-    command = [os.environ["PROGRAM"], "--seed", str(seed), "--level", level, "-o", "map.svg"]
-    subprocess.run(command, check=True)
+def shapes(sheet, path):
+    """Reads a path's outline as circles, (centre, radius), and lists of corners."""
+    found = []
+    for part in path.get("d").split("M")[1:]:
+        if "A" in part:
+            x, y, radius, _, _, _, _, far_x, far_y, *_ = numbers(part)
+            assert (far_x - x, far_y) == (2 * radius, y)
+            found.append((complex(x + radius, y) * sheet.unit, radius * sheet.unit))
+        else:
+            found.append(sheet.points(part))
+    return found
+
+
+def encloses(shape, point):
+    if isinstance(shape, tuple):
+        return abs(point - shape[0]) < shape[1]
+    turns = [((point - a) / (b - a)).imag for a, b in zip(shape, shape[1:] + shape[:1]) if a != b]
+    return all(turn > 0 for turn in turns) or all(turn < 0 for turn in turns)
+
+
+def gap(shape, point):
+    """Returns how far a point is from a drawn circle or segment."""
+    if isinstance(shape, tuple):
+        return abs(abs(point - shape[0]) - shape[1])
+    start, end = shape
+    along = min(max(((point - start) / (end - start)).real, 0), 1)
+    return abs(point - (start + along * (end - start)))
+
+
+def is_by_boundary(sheet, clue, point):
+    return len({sheet.fits(clue, near) for near in ring(point, 0.05, count=8)}) == 2
+
+
+# Rows of points all over the garden, at steps that keep them off any exact boundary.
+GRID = [[complex(0.317 + 5.123 * x, 0.419 + 5.171 * y) for x in range(34)] for y in range(26)]
+
+
+def check_lines(key):
+    """Every drawn line is on its clue's boundary, and none of the boundary is missing."""
+    groups = having(key.root, "boundary")
+    assert len(groups) == len(key.clues)
+    for clue, group in zip(key.clues, groups):
+        drawn = [shape for path in group for shape in shapes(key, path)]
+        for shape in drawn:
+            on_it = ring(*shape) if isinstance(shape, tuple) else shape
+            assert all(is_by_boundary(key, clue, point) for point in on_it), f"stray line: {clue}"
+
+        for row in GRID + list(zip(*GRID)):
+            for here, there in zip(row, row[1:]):
+                if key.fits(clue, here) != key.fits(clue, there):
+                    assert min(gap(shape, here) for shape in drawn) < 5.2, f"missing line: {clue}"
+
+
+def check_shading(key):
+    """The shade is painted through the stencil of each group that it's in."""
+    [shade] = having(key.root, "shade")
+    stencils = [shapes(key, shade)]
+    for group in key.root.findall(".//*[@clip-path]"):
+        if having(group, "shade"):
+            [path] = key.root.find(f".//*[@id='{group.get('clip-path')[5:-1]}']")
+            assert path.get("clip-rule") == "evenodd"
+            stencils.append(shapes(key, path))
+
+    for point in [*key.spots.values(), *(point for row in GRID for point in row)]:
+        is_shaded = all(sum(encloses(shape, point) for shape in each) % 2 for each in stencils)
+        if is_shaded != all(key.fits(clue, point) for clue in key.clues):
+            # Outlines are rounded to 0.01 mm.
+            assert any(is_by_boundary(key, clue, point) for clue in key.clues), f"shade at {point}"
+
+
+def check_key(key, sheet, answer):
+    for part in ["corner", "yard", "features", "spots", "clues"]:
+        assert getattr(key, part) == getattr(sheet, part), f"the key has a different {part}"
+
+    assert key.root.find("{*}title").text == f"Key: the bone is at {answer}"
+    [circled] = having(key.root, "answer")
+    assert key.points(f"{circled.get('cx')} {circled.get('cy')}") == [key.spots[answer]]
+
+    workings = having(key.root, "working")
+    assert len(workings) == len(key.clues)
+    for i, working in enumerate(workings):
+        gone = set(key.survivors(key.clues[:i])) - set(key.survivors(key.clues[: i + 1]))
+        assert working.text.endswith(f"Rules out {', '.join(sorted(gone))}.")
+
+    check_lines(key)
+    check_shading(key)
 
 
 for level in LEVELS:
     for seed in SEEDS:
-        print(f"seed {seed}, {level}")
-        make(seed, level)
-        solve(Sheet("map.svg"), level)
+        options = ["--seed", str(seed), "--level", level, "-o", "map.svg", "--key", "key.svg"]
+        print(*options)
+        subprocess.run([os.environ["PROGRAM"], *options], check=True)
+        sheet = Sheet("map.svg")
+        check_key(Sheet("key.svg"), sheet, solve(sheet, level))
