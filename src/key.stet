@@ -1,10 +1,9 @@
 // The teacher's key: the same map at the same scale, with each clue drawn and the answer marked.
 import markup
-import ./boundaries { boundaries }
 import ./clues { Clue }
+import ./constructions { curves }
 import ./garden
-import ./geometry { Circle }
-import ./pen { Segment, Vector, ink }
+import ./pen { Vector, ink }
 import ./pictures
 import ./puzzle { Puzzle }
 import ./scenery
@@ -26,11 +25,12 @@ pub fn key(puzzle: Puzzle, edition: Str) -> Text {
     title: "Key: the bone is at {answer.letter}",
     introduction: [
       "{puzzle.plan.terrier}'s garden, at the same scale as the map. Lay one over the other to mark it.",
-      "The shaded ground fits all of the clues.",
+      "The shaded ground fits all of the clues. Thin arcs show one way to draw each line.",
     ],
     drawing: """
       {scenery.background(puzzle.plan)}
       {shading.shade(puzzle.clues, "#ffd23f")}
+      {drawn_marks(puzzle.clues)}
       {drawn_clues(puzzle.clues)}
       {scenery.foreground(puzzle.plan)}
       {crosses}
@@ -40,50 +40,6 @@ pub fn key(puzzle: Puzzle, edition: Str) -> Text {
     words: workings(puzzle),
     edition,
   }.svg()
-}
-
-// The part of a boundary that's worth drawing.
-type Curve = circle(Circle) | segment(Segment)
-
-fn curves(clue: Clue) -> List<Curve> {
-  boundaries(clue).filter_map(boundary => match boundary {
-    :circle(circle) => some(Curve.circle(circle))
-    :line(line, _) =>
-      pen.in_garden(line).map(segment => Curve.segment(bounding_part(clue, segment)))
-  })
-}
-
-// A quarter turn is bounded by just half of each diagonal through its landmark.
-fn bounding_part(clue: Clue, segment: Segment) -> Segment {
-  :toward(direction, landmark) = clue else return segment
-  ahead = Vector { x: F64(direction.dx), y: F64(direction.dy) }
-  end = if segment.heading().dot(ahead) > 0.0 { segment.to } else { segment.from }
-  Segment { from: Vector.of(landmark.at), to: end }
-}
-
-fn Curve.outline(self) -> Text {
-  match self {
-    :circle(circle) => pen.circle_outline(circle)
-    :segment(segment) => segment.outline()
-  }
-}
-
-// Returns points that are spread along the curve, away from the garden's edges.
-fn Curve.samples(self) -> List<Vector> {
-  count = 90
-  points = List.filled_by(count, i => {
-    fraction = F64(i) / F64(count)
-    match self {
-      :circle(circle) =>
-        Vector.of(circle.centre).plus(Vector.at_degrees(360.0 * fraction).times(F64(circle.radius)))
-      :segment(segment) => segment.from.part_way(segment.to, fraction)
-    }
-  })
-
-  points.filter(
-    point => 30.0 < point.x < F64(garden.width) - 30.0
-      and 30.0 < point.y < F64(garden.height) - 30.0
-  )
 }
 
 fn drawn_clues(clues: [Clue]) -> Html {
@@ -98,9 +54,27 @@ fn drawn_clues(clues: [Clue]) -> Html {
     """
 }
 
+fn drawn_marks(clues: [Clue]) -> List<Html> {
+  var drawn = List<Html>()
+  for i, clue in clues {
+    for mark in constructions.marks(clue) {
+      drawn.push(match mark {
+        :arc(arc) => pen.stroke(arc.outline(), colours[i], 3)
+        :guide(segment) => pen.stroke(segment.outline(), colours[i], 2, dashes: "6 9")
+      })
+    }
+  }
+
+  drawn
+}
+
 // Numbers each curve at the point that's furthest from everything else.
 fn badges(puzzle: Puzzle) -> List<Html> {
   var taken = scenery.busy_places(puzzle.plan, puzzle.spots), drawn = List<Html>()
+  for mark in puzzle.clues.flat_map(constructions.marks) {
+    if mark is :arc(arc) { taken.push(arc.through) }
+  }
+
   for i, clue in puzzle.clues {
     other_lines = puzzle.clues
       .filter(other => other != clue)
@@ -130,7 +104,7 @@ fn workings(puzzle: Puzzle) -> Html {
     letters = puzzle.ruled_out_by(i).map(spot => "{spot.letter}").join(", ")
     rows.push("""
       {sheet.clue_line(i, clue, y, colours[i])}
-      <text class='working' x='{sheet.left_margin + 70}' y='{y + 42}' font-size='30'>Rules out {letters}.</text>
+      <text class='working' x='{sheet.left_margin + 70}' y='{y + 42}' font-size='30'>{constructions.method(clue)} Rules out {letters}.</text>
       """)
     y += 104
   }

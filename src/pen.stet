@@ -43,8 +43,15 @@ pub fn Vector.pair(self) -> Text { "{@x.round_to(1)} {@y.round_to(1)}" }
 
 pub data Segment { from: Vector, to: Vector }
 
-pub fn Segment.length(self) -> F64 { @from.distance(@to) }
 pub fn Segment.heading(self) -> Vector { @from.heading(@to) }
+
+pub fn Segment.end_nearest_to(self, point: Vector) -> Vector {
+  if point.distance(@from) <= point.distance(@to) { @from } else { @to }
+}
+
+pub fn Segment.end_furthest_from(self, point: Vector) -> Vector {
+  if point.distance(@from) <= point.distance(@to) { @to } else { @from }
+}
 
 pub fn Segment.extended(self, by: F64) -> Segment {
   step = @heading().times(by)

@@ -103,7 +103,7 @@ fn name_place(straight: Straight) -> Vector {
   if straight.kind.is_edge { return through.plus(outward(straight).times(74.0)) }
 
   line = extent(straight)
-  end = if through.distance(line.from) > through.distance(line.to) { line.from } else { line.to }
+  end = line.end_furthest_from(through)
   gap = if straight.kind is :path { 26.0 } else { 36.0 }
   through.part_way(end, 0.6).minus(line.heading().turned().times(gap))
 }

@@ -1,0 +1,181 @@
+// What a student draws for a clue: its curves, and the ruler and compass work that leads to them.
+import ./boundaries { boundaries }
+import ./clues { Clue, Direction }
+import ./garden
+import ./geometry { Circle, Line, yard }
+import ./pen { Segment, Vector }
+import ./scenery { extent }
+
+// The part of a boundary that's worth drawing.
+pub type Curve = circle(Circle) | segment(Segment)
+
+pub fn curves(clue: Clue) -> List<Curve> {
+  boundaries(clue).filter_map(boundary => match boundary {
+    :circle(circle) => some(Curve.circle(circle))
+    :line(line, _) =>
+      pen.in_garden(line).map(segment => Curve.segment(bounding_part(clue, segment)))
+  })
+}
+
+// A quarter turn is bounded by just half of each diagonal through its landmark.
+fn bounding_part(clue: Clue, segment: Segment) -> Segment {
+  :toward(direction, landmark) = clue else return segment
+  end = if segment.heading().dot(step(direction)) > 0.0 { segment.to } else { segment.from }
+  Segment { from: Vector.of(landmark.at), to: end }
+}
+
+pub fn Curve.outline(self) -> Text {
+  match self {
+    :circle(circle) => pen.circle_outline(circle)
+    :segment(segment) => segment.outline()
+  }
+}
+
+// Returns points that are spread along the curve, away from the garden's edges.
+pub fn Curve.samples(self) -> List<Vector> {
+  count = 90
+  points = List.filled_by(count, i => {
+    fraction = F64(i) / F64(count)
+    match self {
+      :circle(circle) =>
+        Vector.of(circle.centre).plus(Vector.at_degrees(360.0 * fraction).times(F64(circle.radius)))
+      :segment(segment) => segment.from.part_way(segment.to, fraction)
+    }
+  })
+
+  points.filter(
+    point => 30.0 < point.x < F64(garden.width) - 30.0
+      and 30.0 < point.y < F64(garden.height) - 30.0
+  )
+}
+
+pub fn method(clue: Clue) -> Text {
+  match clue {
+    :around(_, yards, _) => "Circle of radius {yards} cm."
+    :beside(_, yards, straight) => if straight.kind.is_edge {
+      "Parallel line, {yards} cm away."
+    } else {
+      "Parallel lines, {yards} cm each side."
+    }
+    :nearer(..) => "Perpendicular bisector."
+    :nearer_straight(..) => if curves(clue).size == 1 {
+      "Angle bisector."
+    } else {
+      "Angle bisectors."
+    }
+    :further(..) => "Perpendicular to the garden's edge."
+    :toward(..) => "Two right angles, bisected."
+  }
+}
+
+// A short stroke of the compasses, with its point at `centre`.
+pub data Arc { centre: Vector, through: Vector }
+
+pub fn Arc.outline(self) -> Text {
+  radius = @centre.distance(@through)
+  out = @through.minus(@centre)
+  half_angle = 0.15 + 15.0 / radius
+  (middle, sideways) =
+    (@centre.plus(out.times(half_angle.cos())), out.turned().times(half_angle.sin()))
+  "M {middle.minus(sideways).pair()} A {radius.round_to(1)} {radius.round_to(1)} 0 0 1 {middle.plus(sideways).pair()}"
+}
+
+pub type Mark = arc(Arc) | guide(Segment)
+
+// How far the compasses open where the construction leaves that free.
+const opening = 2.0 * F64(yard)
+
+pub fn marks(clue: Clue) -> List<Mark> {
+  match clue {
+    :around(..) => []
+    :beside(_, yards, straight) => parallel_marks(extent(straight), F64(yards * yard))
+    :nearer(near, far) =>
+      bisector_marks(Segment { from: Vector.of(near.at), to: Vector.of(far.at) })
+    :nearer_straight(near, far) => {
+      corner = Vector.of(near.line().crossing(far.line()) else return [])
+      curves(clue).flat_map(curve => {
+        :segment(bisector) = curve else panic("an angle's bisector is straight")
+        way = corner.heading(bisector.end_furthest_from(corner))
+        angle_marks(corner, along(extent(near), way), along(extent(far), way))
+      })
+    }
+    :further(direction, landmark) => {
+      line = pen.in_garden(Line.facing(landmark.at, direction.dx, direction.dy))
+        else panic("a landmark is in the garden")
+      at = Vector.of(landmark.at)
+      perpendicular_marks(at, foot: line.end_nearest_to(at))
+    }
+    :toward(direction, landmark) => quarter_turn_marks(Vector.of(landmark.at), step(direction))
+  }
+}
+
+fn step(direction: Direction) -> Vector { Vector { x: F64(direction.dx), y: F64(direction.dy) } }
+
+// Returns whichever of the segment's two headings is closer to `way`.
+fn along(segment: Segment, way: Vector) -> Vector {
+  segment.heading().times(if segment.heading().dot(way) > 0.0 { 1.0 } else { -1.0 })
+}
+
+fn arc(centre: Vector, through: Vector) -> Mark { :arc(Arc { centre, through }) }
+
+// A parallel touches two arcs whose centres are on the straight.
+fn parallel_marks(straight: Segment, distance: F64) -> List<Mark> {
+  var found = List<Mark>()
+  for fraction in [0.25, 0.75] {
+    centre = straight.from.part_way(straight.to, fraction)
+    for side in [-distance, distance] {
+      through = centre.plus(straight.heading().turned().times(side))
+      if garden.contains(through.rounded()) {
+        found.push(arc(centre, through))
+        found.push(:guide(Segment { from: centre, to: through }))
+      }
+    }
+  }
+
+  found
+}
+
+// Equal arcs from the two ends cross on each side.
+fn bisector_marks(between: Segment) -> List<Mark> {
+  var found: List<Mark> = [:guide(between)]
+  for side in [-opening, opening] {
+    crossing = between.from.part_way(between.to, 0.5).plus(between.heading().turned().times(side))
+    found.extend([arc(between.from, crossing), arc(between.to, crossing)])
+  }
+
+  found
+}
+
+// An arc from the corner cuts both arms, and equal arcs from those cuts cross on the bisector.
+fn angle_marks(corner: Vector, first_arm: Vector, second_arm: Vector) -> List<Mark> {
+  first = corner.plus(first_arm.times(opening))
+  second = corner.plus(second_arm.times(opening))
+  crossing = first.plus(second).minus(corner)
+  [arc(corner, first), arc(corner, second), arc(first, crossing), arc(second, crossing)]
+}
+
+// An arc from the point cuts the edge twice, and equal arcs from those cuts cross on the line.
+fn perpendicular_marks(point: Vector, foot: Vector) -> List<Mark> {
+  inward = foot.heading(point)
+
+  // The layout keeps landmarks further than this from every edge, so both cuts are on the edge.
+  spread = inward.turned().times(1.3 * F64(yard))
+  (first, second) = (foot.plus(spread), foot.minus(spread))
+  crossing = if foot.distance(point) > 2.0 * opening {
+    foot.plus(inward.times(opening))
+  } else {
+    point.plus(inward.times(opening))
+  }
+
+  [arc(point, first), arc(point, second), arc(first, crossing), arc(second, crossing)]
+}
+
+fn quarter_turn_marks(point: Vector, ahead: Vector) -> List<Mark> {
+  var found = List<Mark>()
+  for arm in [ahead, ahead.turned(), ahead.turned().times(-1.0)] {
+    found.push(:guide(Segment { from: point, to: point.plus(arm.times(1.15 * opening)) }))
+    if arm != ahead { found.append(angle_marks(point, ahead, arm)) }
+  }
+
+  found
+}

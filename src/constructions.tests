@@ -1,0 +1,51 @@
+import ./samples { oak, shed }
+import ./search { Level }
+
+fn arcs(clue: Clue) -> List<Arc> {
+  marks(clue).filter_map(mark => if mark is :arc(found) { some(found) } else { none })
+}
+
+fn is_on_a_line(clue: Clue, point: Vector) -> Bool {
+  boundaries(clue).any(
+    boundary => boundary is :line(line, _)
+      and pen.offset(line, point).abs() < 2.0 * F64(line.a).hypot(F64(line.b))
+  )
+}
+
+test "an arc is a piece of its circle" {
+  piece = Arc { centre: Vector { x: 0.0, y: 0.0 }, through: Vector { x: 100.0, y: 0.0 } }
+  expect piece.outline() == "M 95.5 -29.6 A 100 100 0 0 1 95.5 29.6"
+}
+
+test "a bisector is found from both landmarks, on both sides" {
+  expect arcs(:nearer(oak, shed)).map(each => "{each.centre.pair()} to {each.through.pair()}")
+    == ["400 400 to 700 200", "1000 400 to 700 200", "400 400 to 700 600", "1000 400 to 700 600"]
+}
+
+test "arcs that cross have one radius, and cross on the clue's line" (seed: u32, level: Level) {
+  for clue in search.make_puzzle(seed, level).clues {
+    var crossings = 0
+    drawn = arcs(clue)
+    for i, one in drawn {
+      if clue is :beside(..) { expect is_on_a_line(clue, one.through) }
+      for other in drawn[..i] {
+        if other.through != one.through or other.centre == one.centre { continue }
+        crossings += 1
+        expect is_on_a_line(clue, one.through)
+        expect one.centre.distance(one.through).is_near(other.centre.distance(one.through), 1e-6)
+      }
+    }
+
+    expect (crossings > 0) == (clue is not :around(..) | :beside(..))
+  }
+}
+
+test "the compasses open no further than 9 cm, and their marks are by the garden" (
+  seed: u32,
+  level: Level,
+) {
+  for each in search.make_puzzle(seed, level).clues.flat_map(arcs) {
+    expect each.centre.distance(each.through) <= 900.0
+    expect -150.0 < each.through.x < 1850.0 and -150.0 < each.through.y < 1450.0
+  }
+}
