@@ -28,7 +28,7 @@ fn Level.constructions(self) -> List<Construction> {
 const letters = "ABCDEFGHJKLMNPQRSTUV"
 
 const spot_spacing = 15 * millimetre
-const tries_per_garden = 50
+const tries_per_garden = 100
 
 // Only a bug could use these up, since on every level at least one garden in four will do.
 const garden_tries = 1000
@@ -54,6 +54,7 @@ fn try_garden(edit rng: Rng, level: Level) -> Puzzle? {
   for _ in 0..tries_per_garden {
     bone = try rng.choice(ground)
     clues = choose_clues(edit rng, pools, ground, bone) else continue
+    if is_exposed(clues, ground, level.spot_count) { continue }
     places = choose_places(ground, clues, bone, level.spot_count) else continue
     spots = lettered(places)
     index = spots.find_where(spot => spot.at == bone) else panic("the bone is one of the places")
@@ -90,6 +91,12 @@ fn has_decoys(clues: [Clue], ground: [Point]) -> Bool {
   }
 
   true
+}
+
+// Returns whether the surviving ground is more than one spot's share. The bone would then stand in
+// a clearing, where a student could pick it out without reading the clues.
+fn is_exposed(clues: [Clue], ground: [Point], spot_count: Size) -> Bool {
+  ground.count(point => clues.all(clue => clue.fits(point))) * spot_count > ground.size
 }
 
 fn is_fair(point: Point, clues: [Clue]) -> Bool { clues.all(clue => is_clear_cut(clue, point)) }

@@ -40,3 +40,21 @@ test "spots are in the garden, well apart, and have a letter each" (seed: u32, l
     )
   }
 }
+
+// No other spot can be on the surviving ground, so too much of that leaves the bone on its own.
+test "neither the loneliest spot nor the most crowded is a good guess" {
+  set_time_limit(120s)
+  level = each(Level.all)
+  var lonely_wins = 0, crowded_wins = 0
+  for seed in 0..300 {
+    puzzle = make_puzzle(u32(seed), level)
+    gaps = puzzle.spots.map(
+      spot => puzzle.spots.map(other => spot.at.squared_distance(other.at)).sorted()[..3].sum()
+    )
+    if gaps.find_max_by(gap => gap) == puzzle.bone { lonely_wins += 1 }
+    if gaps.find_min_by(gap => gap) == puzzle.bone { crowded_wins += 1 }
+  }
+
+  // That's twice as often as a blind guess wins.
+  expect max(lonely_wins, crowded_wins) <= 2 * 300 / level.spot_count
+}
