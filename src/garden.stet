@@ -24,7 +24,7 @@ pub table StraightKind | label: Str     | is_edge: Bool {
   house                | "house"        | true
   wall                 | "wall"         | true
   hedge                | "hedge"        | true
-  back_fence           | "back fence"   | true
+  tall_fence           | "tall fence"   | true
   picket_fence         | "picket fence" | false
   path                 | "path"         | false
 }

@@ -69,7 +69,7 @@ fn surface(straight: Straight) -> Html {
     :house => band(straight, "#cdd2da", "#aab1bd", dashes: "3 22")
     :wall => band(straight, "#e8b7a0", "#fbf1ea", dashes: "4 62")
     :hedge => band(straight, "#b3cf97", "#9cbe7e", dashes: "22 14 10 18")
-    :back_fence => band(straight, "#e3c9a0", "#b8966a", dashes: "3 33")
+    :tall_fence => band(straight, "#e3c9a0", "#b8966a", dashes: "3 33")
   }
 }
 

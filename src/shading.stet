@@ -11,7 +11,7 @@ type Cell = List<Vector>
 // The whole garden is painted, through one stencil for each clue. So the edges are true arcs.
 pub fn shade(clues: [Clue], colour: Str) -> Html {
   var shaded: Html =
-    "<path class='shade' d='{outline(garden_corners)}' fill='{colour}' fill-opacity='0.65'/>"
+    "<path class='shade' d='{outline(garden_corners)}' fill='{colour}' fill-opacity='0.55'/>"
   for i, clue in clues {
     shaded = """
       <clipPath id='clue{i}'><path d='{stencil(clue)}' clip-rule='evenodd'/></clipPath>
