@@ -1,4 +1,6 @@
 // The lines and circles that a student draws for a clue, and how far a spot has to keep from them.
+part proofs/boundaries
+
 import ./clues { Clue }
 import ./garden { Straight }
 import ./geometry { Circle, Line, Point, millimetre, yard }
@@ -56,8 +58,18 @@ pub fn Boundary.is_clear_of(self, point: Point) -> Bool {
   }
 }
 
+// The clue says the same of every point within 3 mm of this one. It's worded without `boundaries`,
+// so it also shows that they leave out no edge of a clue.
+pub spec fn survives_a_slip(clue: Clue, point: Point) -> Bool {
+  every slipped: Point {
+    if slipped.squared_distance(point) <= 30 * 30 { clue.fits(slipped) == clue.fits(point) }
+  }
+}
+
 // Returns whether every reasonably careful student will agree about the clue at this point.
 pub fn is_clear_cut(clue: Clue, point: Point) -> Bool {
+  claim if result { survives_a_slip(clue, point) } by { clearance_is_enough(clue, point) }
+
   boundaries(clue).all(boundary => boundary.is_clear_of(point)) and not needs_extension(clue, point)
 }
 

@@ -1,6 +1,6 @@
 // A fair puzzle. This module is the only way to make one, so whatever is drawn has passed its
 // check.
-import ./boundaries { is_clear_cut }
+import ./boundaries { is_clear_cut, survives_a_slip }
 import ./clues { Clue }
 import ./garden { Garden }
 import ./geometry { Point }
@@ -29,6 +29,11 @@ pub type Puzzle {
   // No spot is close to any clue's boundary.
   claim every clue in @clues {
     every spot in @spots { is_clear_cut(clue, spot.at) }
+  }
+
+  // A pencil error doesn't change what any clue says of any spot.
+  claim every clue in @clues {
+    every spot in @spots { survives_a_slip(clue, spot.at) }
   }
 
 spec fn fails_only(clues: [Clue], failed: Int, point: Point) -> Bool {
