@@ -33,9 +33,7 @@ proof fn decided_by_sides(clue: Clue, point: Point) {
     clue,
     side(boundaries(clue)[0], point) > 0,
     side(boundaries(clue)[boundaries(clue).size - 1], point) > 0,
-  ) by {
-    cases clue
-  }
+  )
 }
 
 // `first` and `last` say whether a point is on the positive side of those boundaries.
@@ -87,7 +85,6 @@ proof fn keeps_sign(a: Int, b: Int, offset: Int, dx: Int, dy: Int) {
 
   cauchy_schwarz(a, b, dx, dy)
   mul_monotonic(dx * dx + dy * dy, 900, a * a + b * b)
-  smaller_root((a * dx + b * dy).abs(), offset.abs())
 }
 
 // The triangle inequality, for steps no longer than r and s.
@@ -112,15 +109,4 @@ proof fn short_side(x: Int, y: Int, r: Int, dx: Int, dy: Int, s: Int) {
 
 proof fn cauchy_schwarz(a: Int, b: Int, x: Int, y: Int) {
   claim (a * x + b * y) * (a * x + b * y) <= (a * a + b * b) * (x * x + y * y)
-
-  square_is_positive(a * y - b * x)
-}
-
-proof fn square_is_positive(n: Int) { claim n * n >= 0 }
-
-proof fn smaller_root(m: Int, n: Int) {
-  require m >= 0, n >= 0, m * m < n * n
-  claim m < n
-
-  product_grows(n, n, m, m)
 }
