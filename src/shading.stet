@@ -54,7 +54,10 @@ fn split(cell: Cell, line: Line) -> List<Cell> {
     }
   }
 
-  [positive, negative].filter(part => part.size >= 3)
+  // Where two lines meet on the garden's edge, rounding can cut off a speck that's all one point.
+  [positive, negative].filter(
+    part => part.size >= 3 and part.any(corner => corner.distance(part[0]) > 0.5)
+  )
 }
 
 fn middle(cell: Cell) -> Point {

@@ -11,7 +11,8 @@ import re
 import subprocess
 import xml.etree.ElementTree as ElementTree
 
-SEEDS = [*range(100), 2**32 - 1]
+# On the hard level, seeds 1266 and 2102 have two bisectors that meet on the garden's edge.
+SEEDS = [*range(100), 1266, 2102, 2**32 - 1]
 LEVELS = {"easy": (3, 10), "medium": (4, 15), "hard": (5, 20)}
 PENCIL_ERROR = 3.0
 NUMBERS = dict(two=2, three=3, four=4, five=5, six=6, seven=7, eight=8, nine=9)
@@ -146,6 +147,7 @@ def encloses(shape, point):
     if isinstance(shape, tuple):
         return abs(point - shape[0]) < shape[1]
     turns = [((point - a) / (b - a)).imag for a, b in zip(shape, shape[1:] + shape[:1]) if a != b]
+    assert turns, "an outline is all one point"
     return all(turn > 0 for turn in turns) or all(turn < 0 for turn in turns)
 
 
