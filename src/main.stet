@@ -14,7 +14,7 @@ data Options {
 }
 
 Options is cli.Cli {
-  out as "-o --out FILE", level as "--level", seed as "--seed N"
+  out as "-o --out MAP", level as "--level", seed as "--seed N"
 }
 
 // A seed that's chosen for the user is short enough to copy from the sheet.
