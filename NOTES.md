@@ -15,3 +15,17 @@
 5. The key's lines are the clues' boundaries, and it shades just the ground that fits every clue.
 6. The student's map doesn't give the answer away.
 7. The same seed and level always give the same map, so a lost key can be made again.
+
+## Other rules
+- The garden is 17 by 13 yards, with north at the top. It has three trees, two other landmarks, and
+  a path and a picket fence that cross it.
+- No answer depends on whether a student extends a slanting path or fence past the garden's edge.
+- The 2° allowance is for bisectors, perpendiculars and quarter turns. Circles and parallels get
+  just the 3 mm.
+- Compasses never have to open more than 9 cm.
+- Each clue by itself keeps from a quarter to three quarters of the ground where a spot could be.
+  Together they keep no more than one spot's share of it, so the bone doesn't stand in a clearing.
+- Spots are lettered from west to east, without I and O, and are more than 15 mm apart.
+- A seed is from 0 to 4,294,967,295. One that the program chooses is below a million.
+- A file that's named is replaced without asking. If `--out` and `--key` name the same file, it gets
+  the map, and the program exits with 2.
