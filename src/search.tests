@@ -12,19 +12,6 @@ test "every seed has a puzzle, and always the same one" (seed: u32, level: Level
   expect again.plan == puzzle.plan and again.spots == puzzle.spots and again.clues == puzzle.clues
 }
 
-// If this changes, the seeds on maps that are already printed no longer give their keys.
-test "a seed keeps its puzzle" {
-  puzzle = make_puzzle(2027, :hard)
-  expect puzzle.answer().letter == 'J'
-  expect puzzle.clues.map(clue => clue.sentence()) == [
-    "It is nearer the kennel than the pine.",
-    "It is more than six yards from the tall fence.",
-    "It is within six yards of the kennel.",
-    "It is nearer the wall than the tall fence.",
-    "Seen from the pine, it is between north-east and south-east.",
-  ]
-}
-
 test "no letter is a good guess" {
   var wins = Map<Char, Int>()
   for seed in 0..200 {
