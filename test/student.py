@@ -32,6 +32,10 @@ def having(element, name):
     return element.findall(f".//*[@class='{name}']")
 
 
+def yards(clue):
+    return NUMBERS[re.search(r"(\w+) yards", clue)[1]]
+
+
 class Sheet:
     """A printed page. A point is a complex number of millimetres from the garden's corner."""
 
@@ -49,6 +53,7 @@ class Sheet:
         for straight in having(garden, "straight"):
             self.features[self.name(straight)] = self.points(straight.find("{*}path").get("d"))
         self.clues = [clue.text for clue in having(self.root, "clue")]
+        self.words = [text.text for text in self.root.findall(".//{*}text")]
         self.yard = self.read_scale()
 
     def name(self, element):
@@ -71,7 +76,21 @@ class Sheet:
         for i, block in enumerate(blocks):
             left, width = float(block.get("x")), float(block.get("width"))
             assert (left, left + width) == (marks[i], marks[i + 1]) and width == marks[1]
+        unit, caption = [text.text for text in scale.findall("{*}text") if not text.get("class")]
+        assert unit == "yards" and caption.startswith("At full size, 1 cm stands for 1 yard.")
         return marks[1] * self.unit
+
+    def named(self, clue):
+        """Returns the landmarks and straights that a clue mentions."""
+        return [feature for name, feature in self.features.items() if f"the {name}" in clue]
+
+    def construction(self, clue):
+        is_from_dot = isinstance(self.named(clue)[0], complex)
+        if " yards " in clue:
+            return "circle" if is_from_dot else "parallel"
+        if " nearer " in clue:
+            return "bisector" if is_from_dot else "angle bisector"
+        return "perpendicular" if " further " in clue else "quarter turn"
 
     def distance(self, point, name, to_ends):
         feature = self.features[name]
@@ -201,21 +220,73 @@ def check_shading(key):
             assert any(is_by_boundary(key, clue, point) for clue in key.clues), f"shade at {point}"
 
 
+def method(key, clue, line_count):
+    """Returns what the key should tell a teacher to draw, in centimetres of paper."""
+    match key.construction(clue):
+        case "circle":
+            return f"Circle of radius {yards(clue) * key.yard / 10:g} cm."
+        case "parallel":
+            [(start, end)] = key.named(clue)
+            length = f"{yards(clue) * key.yard / 10:g} cm"
+            if start.real == end.real or start.imag == end.imag:
+                return f"Parallel line, {length} away."
+            return f"Parallel lines, {length} each side."
+        case "bisector":
+            return "Perpendicular bisector."
+        case "angle bisector":
+            return "Angle bisector." if line_count == 1 else "Angle bisectors."
+        case "perpendicular":
+            return "Perpendicular to the garden's edge."
+        case "quarter turn":
+            return "Two right angles, bisected."
+
+
+def check_workings(key):
+    workings, lines = having(key.root, "working"), having(key.root, "boundary")
+    assert len(workings) == len(key.clues)
+    for i, clue in enumerate(key.clues):
+        gone = set(key.survivors(key.clues[:i])) - set(key.survivors(key.clues[: i + 1]))
+        expected = f"{method(key, clue, len(lines[i]))} Rules out {', '.join(sorted(gone))}."
+        assert workings[i].text == expected, f"{workings[i].text} should be {expected}"
+
+
+def badges(key, parent):
+    """Returns the number, colour and place of each numbered disc."""
+    return [
+        (int(group[1].text), group[0].get("fill"), key.position(group))
+        for group in parent
+        if [part.tag.split("}")[1] for part in group] == ["circle", "text"]
+    ]
+
+
+def check_numbers(key):
+    """Each line has the number and the colour of its own clue."""
+    listed = badges(key, key.root)
+    assert [number for number, _, _ in listed] == [*range(1, len(key.clues) + 1)]
+    colours = [colour for _, colour, _ in listed]
+    assert len(set(colours)) == len(colours)
+    lines = having(key.root, "boundary")
+    assert [{path.get("stroke") for path in group} for group in lines] == [{c} for c in colours]
+
+    placed = badges(key, having(key.root, "garden")[0])
+    assert {badge[:2] for badge in placed} == {badge[:2] for badge in listed}
+    for number, _, at in placed:
+        drawn = [shape for path in lines[number - 1] for shape in shapes(key, path)]
+        assert min(gap(shape, at) for shape in drawn) < 0.05, f"{number} is off its line"
+
+
 def check_key(key, sheet, answer):
     for part in ["corner", "yard", "features", "spots", "clues"]:
         assert getattr(key, part) == getattr(sheet, part), f"the key has a different {part}"
 
     assert key.root.find("{*}title").text == f"Key: the bone is at {answer}"
+    assert f"Key: the bone is at {answer}" in key.words and f"That leaves {answer}." in key.words
     [circled] = having(key.root, "answer")
     assert key.points(f"{circled.get('cx')} {circled.get('cy')}") == [key.spots[answer]]
 
-    workings = having(key.root, "working")
-    assert len(workings) == len(key.clues)
-    for i, working in enumerate(workings):
-        gone = set(key.survivors(key.clues[:i])) - set(key.survivors(key.clues[: i + 1]))
-        assert working.text.endswith(f"Rules out {', '.join(sorted(gone))}.")
-
+    check_workings(key)
     check_lines(key)
+    check_numbers(key)
     check_shading(key)
 
 
@@ -224,5 +295,6 @@ for level in LEVELS:
         options = ["--seed", str(seed), "--level", level, "-o", "map.svg", "--key", "key.svg"]
         print(*options)
         subprocess.run([os.environ["PROGRAM"], *options], check=True)
-        sheet = Sheet("map.svg")
-        check_key(Sheet("key.svg"), sheet, solve(sheet, level))
+        sheet, key = Sheet("map.svg"), Sheet("key.svg")
+        assert sheet.words[-1] == key.words[-1] == f"Seed {seed}, {level}"
+        check_key(key, sheet, solve(sheet, level))
