@@ -3,8 +3,9 @@
 and then compares the key with its own working.
 
 It shares nothing with the program. It measures in millimetres of paper, takes its yard from the
-scale bar and reads the clues as English.
+scale bar and its north from the arrow, and reads the clues as English.
 """
+import cmath
 import math
 import os
 import re
@@ -48,13 +49,14 @@ class Sheet:
 
         [garden] = having(self.root, "garden")
         self.corner = self.position(garden)
-        self.spots = {self.name(spot): self.position(spot) for spot in having(garden, "spot")}
-        self.features = {self.name(dot): self.position(dot) for dot in having(garden, "landmark")}
+        self.spots = {self.name(spot): self.read_cross(spot) for spot in having(garden, "spot")}
+        self.features = {self.name(dot): self.read_dot(dot) for dot in having(garden, "landmark")}
         for straight in having(garden, "straight"):
             self.features[self.name(straight)] = self.points(straight.find("{*}path").get("d"))
         self.clues = [clue.text for clue in having(self.root, "clue")]
         self.words = [text.text for text in self.root.findall(".//{*}text")]
         self.yard = self.read_scale()
+        self.north = self.read_north()
 
     def name(self, element):
         [name] = having(element, "name")
@@ -66,6 +68,37 @@ class Sheet:
     def position(self, element):
         assert re.fullmatch(r"translate\([^)]*\)", element.get("transform"))
         return self.points(element.get("transform"))[0]
+
+    def read_cross(self, spot):
+        a, b, c, d = self.points(spot.find("{*}path").get("d"))
+        assert a + b == c + d, "a cross's strokes don't meet in the middle"
+        return self.position(spot) + (a + b) / 2
+
+    def read_dot(self, landmark):
+        dot = landmark.find("{*}circle")
+        return self.position(landmark) + self.points(f"{dot.get('cx', 0)} {dot.get('cy', 0)}")[0]
+
+    def read_north(self):
+        """Returns the step of length 1 that the arrow points along. Its letters have to agree."""
+        [rose] = [
+            group
+            for group in self.root
+            if sorted(text.text for text in group.findall(".//{*}text")) == sorted("NESW")
+        ]
+        self.position(rose)
+        assert not rose.findall(".//*[@transform]"), "a part of the arrow is turned"
+
+        # The head is two triangles, which share the tip.
+        halves = [points(half.get("d")) for half in rose.findall(".//{*}path[@fill]")]
+        [tip] = {max(corners, key=abs) for corners in halves}
+        north = tip / abs(tip)
+        [letters] = rose.findall("{*}g[@text-anchor='middle']")
+        half_height = 0.35 * float(letters.get("font-size"))
+        for letter in letters:
+            middle = complex(float(letter.get("x", 0)), float(letter.get("y")) - half_height)
+            way = north * 1j ** "NESW".index(letter.text)
+            assert abs(middle / abs(middle) - way) < 0.02, f"{letter.text} is out of place"
+        return north
 
     def read_scale(self):
         [scale] = having(self.root, "scale")
@@ -103,8 +136,7 @@ class Sheet:
         return abs(point - (start + along * (end - start)))
 
     def bearing(self, point, name):
-        step = point - self.features[name]
-        return math.degrees(math.atan2(step.real, -step.imag))
+        return math.degrees(cmath.phase((point - self.features[name]) / self.north))
 
     def fits(self, clue, point, to_ends=False):
         """With to_ends, a straight stops where it's drawn to, and isn't extended."""
@@ -133,6 +165,7 @@ def solve(sheet, level):
     """Checks that the map is fair, and returns its answer."""
     assert (len(sheet.clues), len(sheet.spots)) == LEVELS[level]
     assert math.isclose(sheet.yard, 10), "a yard isn't the centimetre that the sheet says it is"
+    assert sheet.north == -1j, "north isn't at the top"
     [answer] = sheet.survivors(sheet.clues)
     for clue in sheet.clues:
         assert len(sheet.survivors([c for c in sheet.clues if c != clue])) > 1, f"spare: {clue}"
@@ -276,7 +309,7 @@ def check_numbers(key):
 
 
 def check_key(key, sheet, answer):
-    for part in ["corner", "yard", "features", "spots", "clues"]:
+    for part in ["corner", "yard", "north", "features", "spots", "clues"]:
         assert getattr(key, part) == getattr(sheet, part), f"the key has a different {part}"
 
     assert key.root.find("{*}title").text == f"Key: the bone is at {answer}"
