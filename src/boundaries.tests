@@ -20,6 +20,39 @@ test "the margin around a bisector widens by 2° from where it's constructed" {
   expect is_clear_cut(clue, at(760, 1200)) and not is_clear_cut(clue, at(758, 1200))
 }
 
+test "the margin around a perpendicular widens by 2° from its landmark" {
+  // 120 mm along the line, 2° comes to 4.2 mm.
+  side = each(-1, 1)
+  across = Clue.further(each(:north, :south), oak)
+  expect is_clear_cut(across, at(400, 400 + side * 33))
+  expect is_clear_cut(across, at(1600, 400 + side * 74))
+  expect not is_clear_cut(across, at(1600, 400 + side * 71))
+
+  down = Clue.further(each(:east, :west), oak)
+  expect is_clear_cut(down, at(400 + side * 60, 1200))
+  expect not is_clear_cut(down, at(400 + side * 57, 1200))
+}
+
+test "the margin around each arm of a quarter turn widens by 2° from its landmark" {
+  way = each(clues.Direction.all)
+  side = each(-1, 1)
+
+  // 99 mm along an arm, 3 mm and 2° come to 6.46 mm. These are 6.4 and 6.8 mm from it.
+  (off, is_clear) = each((45, false), (-45, false), (48, true), (-48, true))
+  (ahead, aside) = (700 + off, side * (700 - off))
+  spot = at(400 + ahead * way.dx - aside * way.dy, 400 + ahead * way.dy + aside * way.dx)
+  expect is_clear_cut(:toward(way, oak), spot) == is_clear
+}
+
+test "the margin around each angle bisector widens by 2° from the corner" {
+  clue = each(Clue.nearer_straight(path, wall), Clue.nearer_straight(wall, path))
+  (dx, dy) = each((-2, 1), (1, 2))
+
+  // 89 mm from the corner, 3 mm and 2° come to 6.12 mm. These are 6.0 and 6.5 mm from the line.
+  (off, is_clear) = each((27, false), (-27, false), (29, true), (-29, true))
+  expect is_clear_cut(clue, at(900 + 400 * dx - off * dy, 400 * dy + off * dx)) == is_clear
+}
+
 test "both bisectors of two straights count" {
   clue = Clue.nearer_straight(path, wall)
   expect not is_clear_cut(clue, at(500, 210)) and is_clear_cut(clue, at(500, 300))

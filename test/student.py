@@ -16,6 +16,7 @@ import xml.etree.ElementTree as ElementTree
 SEEDS = [*range(100), 1266, 2102, 2**32 - 1]
 LEVELS = {"easy": (3, 10), "medium": (4, 15), "hard": (5, 20)}
 PENCIL_ERROR = 3.0
+RULER_ERROR = cmath.rect(1, math.radians(2))
 NUMBERS = dict(two=2, three=3, four=4, five=5, six=6, seven=7, eight=8, nine=9)
 COMPASS = ["north", "north-east", "east", "south-east", "south", "south-west", "west", "north-west"]
 
@@ -125,6 +126,20 @@ class Sheet:
             return "bisector" if is_from_dot else "angle bisector"
         return "perpendicular" if " further " in clue else "quarter turn"
 
+    def pivot(self, clue):
+        """Returns the point that a clue's line is ruled outward from, if there is one."""
+        match self.construction(clue), self.named(clue):
+            case "bisector", [one, other]:
+                return (one + other) / 2
+            case "angle bisector", [(start, end), (other_start, other_end)]:
+                before = ((other_start - start) / (end - start)).imag
+                after = ((other_end - start) / (end - start)).imag
+                return other_start + (other_end - other_start) * before / (before - after)
+            case "perpendicular" | "quarter turn", [landmark]:
+                return landmark
+        assert self.construction(clue) in ["circle", "parallel"]
+        return None
+
     def distance(self, point, name, to_ends):
         feature = self.features[name]
         if isinstance(feature, complex):
@@ -161,6 +176,13 @@ def ring(centre, radius, count=24):
     return [centre + radius * 1j ** (4 * i / count) for i in range(count)]
 
 
+def askew(point, pivot):
+    """Returns where a point seems to be to a line that's ruled truly, or turned either way."""
+    if pivot is None:
+        return [point]
+    return [pivot + (point - pivot) * RULER_ERROR**turns for turns in [-1, 0, 1]]
+
+
 def solve(sheet, level):
     """Checks that the map is fair, and returns its answer."""
     assert (len(sheet.clues), len(sheet.spots)) == LEVELS[level]
@@ -169,8 +191,10 @@ def solve(sheet, level):
     [answer] = sheet.survivors(sheet.clues)
     for clue in sheet.clues:
         assert len(sheet.survivors([c for c in sheet.clues if c != clue])) > 1, f"spare: {clue}"
+        pivot = sheet.pivot(clue)
         for letter, at in sheet.spots.items():
-            verdicts = {sheet.fits(clue, near) for near in ring(at, PENCIL_ERROR - 0.01)}
+            slips = [near for seen in askew(at, pivot) for near in ring(seen, PENCIL_ERROR - 0.01)]
+            verdicts = {sheet.fits(clue, near) for near in slips}
             verdicts |= {sheet.fits(clue, at), sheet.fits(clue, at, to_ends=True)}
             assert len(verdicts) == 1, f"{letter} is too close to call: {clue}"
 
