@@ -66,9 +66,36 @@ pub spec fn survives_a_slip(clue: Clue, point: Point) -> Bool {
   }
 }
 
+// The same holds with 2° on top, for a line that's ruled outward from one point. Turning the line
+// about that pivot is the same as moving the spot the other way.
+pub spec fn survives_a_skew(clue: Clue, point: Point) -> Bool {
+  every slipped: Point {
+    if slipped.squared_distance(point) <= worst_error(clue, point) * worst_error(clue, point) {
+      clue.fits(slipped) == clue.fits(point)
+    }
+  }
+}
+
+// A turn of 2° moves a point by 3.49% of its distance from the pivot. Each step here rounds up.
+spec fn worst_error(clue: Clue, point: Point) -> Int {
+  pivot = ruled_from(clue) else return 30
+  distance = point.squared_distance(pivot).isqrt() + 1
+  30 + (distance * 35).ceil_div(1000)
+}
+
+spec fn ruled_from(clue: Clue) -> Point? {
+  match clue {
+    :around(..) | :beside(..) => none
+    :nearer(near, far) => near.at.halfway_to(far.at)
+    :nearer_straight(near, far) => near.line().crossing(far.line())
+    :further(_, landmark) | :toward(_, landmark) => landmark.at
+  }
+}
+
 // Returns whether every reasonably careful student will agree about the clue at this point.
 pub fn is_clear_cut(clue: Clue, point: Point) -> Bool {
   claim if result { survives_a_slip(clue, point) } by { clearance_is_enough(clue, point) }
+  claim if result { survives_a_skew(clue, point) } by { clearance_is_enough(clue, point) }
 
   boundaries(clue).all(boundary => boundary.is_clear_of(point)) and not needs_extension(clue, point)
 }

@@ -1,5 +1,6 @@
 // Exact geometry on the paper. Lengths are whole tenths of a millimetre, x runs east and y runs
 // south. Distances are compared by their squares, so rounding never decides which side a point is.
+part proofs/geometry
 
 pub const millimetre = 10
 
@@ -20,6 +21,8 @@ pub fn Point.is_within(self, distance: Int, other: Point) -> Bool {
 }
 
 pub fn Point.halfway_to(self, other: Point) -> Point {
+  claim (2 * result.x - @x - other.x).abs() <= 1, (2 * result.y - @y - other.y).abs() <= 1
+
   Point { x: (@x + other.x) / 2, y: (@y + other.y) / 2 }
 }
 
@@ -49,11 +52,20 @@ pub fn Line.is_clear_of(self, point: Point, margin: Int) -> Bool {
 
 // Returns where two lines cross, to within a unit, or none if that's nowhere near the paper.
 pub fn Line.crossing(self, other: Line) -> Point? {
+  claim if result is some(point) { passes_by(self, point) and passes_by(other, point) }
+
   determinant = @a * other.b - other.a * @b
   if determinant == 0 { return none }
   x = try Coordinate.of((@b * other.c - other.b * @c) / determinant)
   y = try Coordinate.of((other.a * @c - @a * other.c) / determinant)
+  proof rounding_stays_close(self, other, self, x, y)
+  proof rounding_stays_close(self, other, other, x, y)
   Point { x, y }
+}
+
+// The line comes within a unit of the point, each way.
+spec fn passes_by(line: Line, point: Point) -> Bool {
+  (line.a * point.x + line.b * point.y + line.c).abs() <= line.a.abs() + line.b.abs()
 }
 
 pub data Circle { centre: Point, radius: Int }

@@ -1,6 +1,6 @@
 // A fair puzzle. This module is the only way to make one, so whatever is drawn has passed its
 // check.
-import ./boundaries { is_clear_cut, survives_a_slip }
+import ./boundaries { is_clear_cut, survives_a_skew, survives_a_slip }
 import ./clues { Clue }
 import ./garden { Garden }
 import ./geometry { Point }
@@ -34,6 +34,11 @@ pub type Puzzle {
   // A pencil error doesn't change what any clue says of any spot.
   claim every clue in @clues {
     every spot in @spots { survives_a_slip(clue, spot.at) }
+  }
+
+  // Nor does that error together with a line that's ruled 2° askew.
+  claim every clue in @clues {
+    every spot in @spots { survives_a_skew(clue, spot.at) }
   }
 
 spec fn fails_only(clues: [Clue], failed: Int, point: Point) -> Bool {

@@ -3,26 +3,45 @@ part of boundaries
 
 proof fn clearance_is_enough(clue: Clue, point: Point) {
   require boundaries(clue).all(boundary => boundary.is_clear_of(point))
-  claim survives_a_slip(clue, point)
+  claim survives_a_slip(clue, point), survives_a_skew(clue, point)
 
   prove every slipped: Point {
     if slipped.squared_distance(point) <= 900 { clue.fits(slipped) == clue.fits(point) }
   } by {
-    one_slip(clue, point, slipped)
+    one_slip(clue, point, slipped, 30)
+  }
+
+  error = worst_error(clue, point)
+  prove every slipped: Point {
+    if slipped.squared_distance(point) <= error * error { clue.fits(slipped) == clue.fits(point) }
+  } by {
+    one_slip(clue, point, slipped, error)
   }
 }
 
-proof fn one_slip(clue: Clue, point: Point, slipped: Point) {
+proof fn one_slip(clue: Clue, point: Point, slipped: Point, error: Int) {
   require boundaries(clue).all(boundary => boundary.is_clear_of(point))
-  require slipped.squared_distance(point) <= 900
+  require 0 <= error <= worst_error(clue, point), slipped.squared_distance(point) <= error * error
   claim clue.fits(slipped) == clue.fits(point)
 
   edges = boundaries(clue)
   (first, last) = (edges[0], edges[edges.size - 1])
-  stays_on_its_side(first, point, slipped)
-  stays_on_its_side(last, point, slipped)
+  margins_cover_the_error(clue, point)
+  stays_on_its_side(first, point, slipped, error)
+  stays_on_its_side(last, point, slipped, error)
   decided_by_sides(clue, point)
   decided_by_sides(clue, slipped)
+}
+
+proof fn margins_cover_the_error(clue: Clue, point: Point) {
+  claim worst_error(clue, point) <= margin(boundaries(clue)[0], point)
+  claim worst_error(clue, point) <= margin(boundaries(clue)[boundaries(clue).size - 1], point)
+}
+
+// How far Boundary.is_clear_of keeps this point away.
+spec fn margin(boundary: Boundary, point: Point) -> Int {
+  :line(_, some(pivot)) = boundary else return pencil_error
+  pencil_error + point.squared_distance(pivot).isqrt() / drift + 1
 }
 
 // Away from its boundaries, a clue depends only on which side of each a point is.
@@ -60,12 +79,15 @@ spec fn side(boundary: Boundary, point: Point) -> Int {
 
 spec fn same_sign(a: Int, b: Int) -> Bool { (a > 0 and b > 0) or (a < 0 and b < 0) }
 
-proof fn stays_on_its_side(boundary: Boundary, point: Point, slipped: Point) {
-  require boundary.is_clear_of(point), slipped.squared_distance(point) <= 900
+proof fn stays_on_its_side(boundary: Boundary, point: Point, slipped: Point, error: Int) {
+  require boundary.is_clear_of(point), 0 <= error <= margin(boundary, point)
+  require slipped.squared_distance(point) <= error * error
   require if boundary is :circle(circle) { circle.radius >= 0 }
   claim same_sign(side(boundary, point), side(boundary, slipped))
 
   (dx, dy) = (slipped.x - point.x, slipped.y - point.y)
+  room = margin(boundary, point)
+  product_grows(error, error, room, room)
   match boundary {
     :circle(circle) => {
       (x, y) = (point.x - circle.centre.x, point.y - circle.centre.y)
@@ -75,16 +97,16 @@ proof fn stays_on_its_side(boundary: Boundary, point: Point, slipped: Point) {
         short_side(x, y, circle.radius - 30, dx, dy, 30)
       }
     }
-    :line(line, _) => keeps_sign(line.a, line.b, side(boundary, point), dx, dy)
+    :line(line, _) => keeps_sign(line.a, line.b, side(boundary, point), dx, dy, room)
   }
 }
 
-proof fn keeps_sign(a: Int, b: Int, offset: Int, dx: Int, dy: Int) {
-  require offset * offset > 900 * (a * a + b * b), dx * dx + dy * dy <= 900
+proof fn keeps_sign(a: Int, b: Int, offset: Int, dx: Int, dy: Int, room: Int) {
+  require offset * offset > room * room * (a * a + b * b), dx * dx + dy * dy <= room * room
   claim same_sign(offset, offset + a * dx + b * dy)
 
   cauchy_schwarz(a, b, dx, dy)
-  mul_monotonic(dx * dx + dy * dy, 900, a * a + b * b)
+  mul_monotonic(dx * dx + dy * dy, room * room, a * a + b * b)
 }
 
 // The triangle inequality, for steps no longer than r and s.
