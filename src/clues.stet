@@ -1,5 +1,5 @@
 // What a clue says, and where it's true.
-import ./garden { Landmark, Straight }
+import ./garden { Garden, Landmark, Straight }
 import ./geometry { Point, yard }
 
 // With a yard to the centimetre, school compasses open this far.
@@ -44,6 +44,19 @@ const number_words: List<Text> = ["two", "three", "four", "five", "six", "seven"
 fn distance_sentence(reach: Reach, yards: Yards, label: Str) -> Text {
   preposition = if reach is :within { "of" } else { "from" }
   "It is {reach.words} {number_words[yards - 2]} yards {preposition} the {label}."
+}
+
+// Returns whether a student who looks up the clue's names on this plan finds just the things that
+// it's measured from, and for two straights, the corner where they meet.
+pub fn Clue.is_about(self, plan: Garden) -> Bool {
+  match self {
+    :around(_, _, landmark) | :further(_, landmark) | :toward(_, landmark) =>
+      plan.names_landmark(landmark)
+    :beside(_, _, straight) => plan.names_straight(straight)
+    :nearer(near, far) => plan.names_landmark(near) and plan.names_landmark(far)
+    :nearer_straight(near, far) =>
+      plan.names_straight(near) and plan.names_straight(far) and near.meets(far)
+  }
 }
 
 // Returns whether the clue would be true of a bone that's buried at `point`.

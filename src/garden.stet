@@ -48,4 +48,23 @@ pub fn Straight.foot(self, point: Point) -> Point {
   Point { x: point.x - @normal.a * offset / squared, y: point.y - @normal.b * offset / squared }
 }
 
+// Returns whether the two cross in the garden, or on its edge.
+pub fn Straight.meets(self, other: Straight) -> Bool {
+  @line().crossing(other.line()) is some(corner) and contains(corner)
+}
+
 pub data Garden { terrier: Text, landmarks: List<Landmark>, straights: List<Straight> }
+
+// Returns whether the landmark is here, and nothing else has its name.
+pub fn Garden.names_landmark(self, landmark: Landmark) -> Bool {
+  @landmarks.has(landmark) and @count_named(landmark.kind.label) == 1
+}
+
+pub fn Garden.names_straight(self, straight: Straight) -> Bool {
+  @straights.has(straight) and @count_named(straight.kind.label) == 1
+}
+
+fn Garden.count_named(self, label: Str) -> Int {
+  @landmarks.count(landmark => landmark.kind.label == label)
+    + @straights.count(straight => straight.kind.label == label)
+}

@@ -41,6 +41,14 @@ pub type Puzzle {
     every spot in @spots { survives_a_skew(clue, spot.at) }
   }
 
+  // A letter on the key names just one spot.
+  claim every i, spot in @spots {
+    every j in 0..i { @spots[j].letter != spot.letter }
+  }
+
+  // A clue holds its own copy of a landmark or a straight, which has to be the one that's drawn.
+  claim every clue in @clues { clue.is_about(@plan) }
+
 spec fn fails_only(clues: [Clue], failed: Int, point: Point) -> Bool {
   every i, clue in clues { clue.fits(point) == (i != failed) }
 }
@@ -50,6 +58,7 @@ pub fn Puzzle.checked(plan: Garden, spots: [Spot], clues: [Clue], bone: Size) ->
   if bone >= spots.size { return none }
   for i, spot in spots {
     if clues.all(clue => clue.fits(spot.at)) != (i == bone) { return none }
+    if spots[..i].any(other => other.letter == spot.letter) { return none }
   }
 
   for i in 0..clues.size {
@@ -57,6 +66,7 @@ pub fn Puzzle.checked(plan: Garden, spots: [Spot], clues: [Clue], bone: Size) ->
   }
 
   if not clues.all(clue => spots.all(spot => is_clear_cut(clue, spot.at))) { return none }
+  if not clues.all(clue => clue.is_about(plan)) { return none }
   Puzzle { plan, spots, clues, bone }
 }
 
@@ -70,7 +80,15 @@ pub fn is_ruled_out_only_by(clues: [Clue], failed: Int, point: Point) -> Bool {
   true
 }
 
-pub fn Puzzle.answer(self) -> Spot { @spots[@bone] }
+pub fn Puzzle.answer(self) -> Spot {
+  // A student who finds a spot that fits has the key's letter, and nobody else has.
+  claim @spots.has(result)
+  claim every spot in @spots {
+    (every clue in @clues { clue.fits(spot.at) }) == (spot.letter == result.letter)
+  }
+
+  @spots[@bone]
+}
 
 // Returns the spots that clue `index` rules out, for a student who takes the clues in order.
 pub fn Puzzle.ruled_out_by(self, index: Size) -> List<Spot> {

@@ -155,9 +155,7 @@ fn candidates(plan: Garden, construction: Construction) -> List<Clue> {
     // The compass point goes where the two meet.
     :angle_bisector => for near in plan.straights {
       for far in plan.straights {
-        if near.line().crossing(far.line()) is some(corner) and garden.contains(corner) {
-          found.push(:nearer_straight(near, far))
-        }
+        if near.meets(far) { found.push(:nearer_straight(near, far)) }
       }
     }
     :perpendicular => for landmark in plan.landmarks {
