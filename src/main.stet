@@ -1,8 +1,10 @@
 // The command, which makes one puzzle and prints or saves its sheets.
 import cli
 import io
+import random
 import ./key
 import ./search { Level }
+import ./seeds
 import ./sheet
 
 // Makes a ruler-and-compass treasure map and its key, as SVG.
@@ -16,9 +18,6 @@ data Options {
 Options is cli.Cli {
   out as "-o --out MAP", level as "--level", seed as "--seed N"
 }
-
-// A seed that's chosen for the user is short enough to copy from the sheet.
-const fresh_seeds = 1_000_000
 
 fn main() -> u8 {
   options = cli.read<Options>("bone") catch e { return cli.report(e) }
@@ -35,8 +34,16 @@ fn main() -> u8 {
 type SameFile {}
 
 fn run(options: Options) {
-  seed = options.seed else u32(Random.below(fresh_seeds))
-  puzzle = search.make_puzzle(seed, options.level)
+  // Only a seed that's chosen there keeps the middle of the garden from being a good guess.
+  claim if options.seed is none { seeds.choose called }
+
+  (seed, puzzle) = if options.seed is some(given) {
+    (given, search.make_puzzle(given, options.level))
+  } else {
+    var rng = random.new(Random.below(Int.max_value()))
+    seeds.choose(edit rng, options.level)
+  }
+
   edition = "Seed {seed}, {options.level.name}"
 
   // The map goes first. Two names for one file can only be told once it exists, and by then it

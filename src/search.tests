@@ -12,7 +12,7 @@ test "every seed has a puzzle, and always the same one" (seed: u32, level: Level
   expect again.plan == puzzle.plan and again.spots == puzzle.spots and again.clues == puzzle.clues
 }
 
-test "no letter is a good guess" {
+test "on easy, no letter is a good guess" {
   var wins = Map<Char, Int>()
   for seed in 0..200 {
     wins.increment(make_puzzle(u32(seed), :easy).answer().letter)
