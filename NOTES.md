@@ -27,5 +27,5 @@
   Together they keep no more than one spot's share of it, so the bone doesn't stand in a clearing.
 - Spots are lettered from west to east, without I and O, and are more than 15 mm apart.
 - A seed is from 0 to 4,294,967,295. One that the program chooses is below a million.
-- A file that's named is replaced without asking. If `--out` and `--key` name the same file, it gets
-  the map, and the program exits with 2.
+- A file that's named is replaced without asking. If `--key` names the file that the map is saved or
+  printed to, it gets just the map, and the program exits with 2.

@@ -23,6 +23,8 @@ fn main() -> u8 {
   options = cli.read<Options>("bone") catch e { return cli.report(e) }
   run(options) catch e {
     return match e {
+      SameFile(_) if options.out is none =>
+        cli.report(cli.invalid("bone", "--key names the file that the map is printed to"))
       SameFile(_) => cli.report(cli.invalid("bone", "--out and --key name the same file"))
       io.Error(reason) => io.report(1, "bone: {reason}")
     }
@@ -52,9 +54,8 @@ fn run(options: Options) {
   io.save_or_print(options.out?.path(), add => add(map))
 
   key_file = options.key else return
-  if options.out is some(map_file) and io.is_same_file(map_file.path(), key_file.path()) {
-    fail SameFile {}
-  }
+  map_file: Path = options.out?.path() else "/dev/stdout"
+  if io.is_same_file(map_file, key_file.path()) { fail SameFile {} }
 
   io.save_or_print(key_file.path(), add => add(key.key(puzzle, edition)))
 }
