@@ -1,3 +1,5 @@
+import ./samples { at, oak }
+
 table clue_count(level: Level) -> Int {
   :easy   => 3
   :medium => 4
@@ -57,4 +59,16 @@ test "neither the loneliest spot nor the most crowded is a good guess" {
 
   // That's twice as often as a blind guess wins.
   expect max(lonely_wins, crowded_wins) <= 2 * 300 / level.spot_count
+}
+
+test "a clue has to keep from a quarter to three quarters of the ground" {
+  kept = each(24, 25, 75, 76)
+  ground = List.filled_by(100, i => at(if i < kept { 900 } else { 100 }, 100))
+  expect is_interesting(:further(:east, oak), ground) == (kept is 25 | 75)
+}
+
+test "the clues together may keep one spot's share of the ground, and no more" {
+  kept = each(10, 11)
+  ground = List.filled_by(100, i => at(if i < kept { 900 } else { 100 }, 100))
+  expect is_exposed([:further(:north, oak), :further(:east, oak)], ground, 10) == (kept == 11)
 }

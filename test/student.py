@@ -6,6 +6,7 @@ It shares nothing with the program. It measures in millimetres of paper, takes i
 scale bar and its north from the arrow, and reads the clues as English.
 """
 import cmath
+import itertools
 import math
 import os
 import re
@@ -14,7 +15,12 @@ import xml.etree.ElementTree as ElementTree
 
 # On the hard level, seeds 1266 and 2102 have two bisectors that meet on the garden's edge.
 SEEDS = [*range(100), 1266, 2102, 2**32 - 1]
-LEVELS = {"easy": (3, 10), "medium": (4, 15), "hard": (5, 20)}
+BASICS = ["circle", "bisector", "parallel"]
+LEVELS = {
+    "easy": (BASICS, "ABCDEFGHJK"),
+    "medium": ([*BASICS, "perpendicular"], "ABCDEFGHJKLMNPQ"),
+    "hard": ([*BASICS, "angle bisector", "quarter turn"], "ABCDEFGHJKLMNPQRSTUV"),
+}
 PENCIL_ERROR = 3.0
 RULER_ERROR = cmath.rect(1, math.radians(2))
 NUMBERS = dict(two=2, three=3, four=4, five=5, six=6, seven=7, eight=8, nine=9)
@@ -183,9 +189,22 @@ def askew(point, pivot):
     return [pivot + (point - pivot) * RULER_ERROR**turns for turns in [-1, 0, 1]]
 
 
-def solve(sheet, level):
+def check_contents(sheet, level):
+    """The map has what its level promises, and the order of its spots tells nothing."""
+    constructions, letters = LEVELS[level]
+    assert sorted(map(sheet.construction, sheet.clues)) == sorted(constructions)
+    assert [sheet.name(spot) for spot in having(sheet.root, "spot")] == list(letters)
+    places = list(sheet.spots.values())
+    assert places == sorted(places, key=lambda at: (at.real, at.imag)), "not from west to east"
+    assert all(abs(one - other) > 15 for one, other in itertools.combinations(places, 2))
+
+    landmarks = [sheet.name(dot) for dot in having(sheet.root, "landmark")]
+    assert len(landmarks) == len(set(landmarks)) == 5
+    assert len({"oak", "pine", "apple tree", "cherry tree"}.intersection(landmarks)) == 3
+
+
+def solve(sheet):
     """Checks that the map is fair, and returns its answer."""
-    assert (len(sheet.clues), len(sheet.spots)) == LEVELS[level]
     assert math.isclose(sheet.yard, 10), "a yard isn't the centimetre that the sheet says it is"
     assert sheet.north == -1j, "north isn't at the top"
     [answer] = sheet.survivors(sheet.clues)
@@ -236,8 +255,8 @@ def gap(shape, point):
     return abs(point - (start + along * (end - start)))
 
 
-def is_by_boundary(sheet, clue, point):
-    return len({sheet.fits(clue, near) for near in ring(point, 0.05, count=8)}) == 2
+def is_by_boundary(sheet, clue, point, reach=0.05):
+    return len({sheet.fits(clue, near) for near in ring(point, reach, count=8)}) == 2
 
 
 # Rows of points all over the garden, at steps that keep them off any exact boundary.
@@ -258,6 +277,31 @@ def check_lines(key):
             for here, there in zip(row, row[1:]):
                 if key.fits(clue, here) != key.fits(clue, there):
                     assert min(gap(shape, here) for shape in drawn) < 5.2, f"missing line: {clue}"
+
+
+def read_arc(key, path):
+    """Returns a short clockwise arc's radius, and the point half way along it."""
+    x, y, radius, _, _, is_long, is_clockwise, end_x, end_y = numbers(path.get("d"))
+    assert is_clockwise and not is_long
+    half = complex(end_x - x, end_y - y) / 2
+    bulge = radius - math.sqrt(radius**2 - abs(half) ** 2)
+    return radius * key.unit, (complex(x, y) + half - 1j * bulge * half / abs(half)) * key.unit
+
+
+def check_arcs(key):
+    """Each ruled line has arcs of its colour on it, and a parallel's have the clue's distance."""
+    [garden] = having(key.root, "garden")
+    for clue, lines in zip(key.clues, having(garden, "boundary")):
+        marks = garden.findall(f"{{*}}path[@stroke='{lines[0].get('stroke')}']")
+        arcs = [read_arc(key, mark) for mark in marks if "A" in mark.get("d")]
+        assert all(radius <= 90 for radius, _ in arcs)
+        if key.construction(clue) != "circle":
+            # An angle's arcs start from its corner, which is rounded to 0.1 mm.
+            reach = 0.15 if key.construction(clue) == "angle bisector" else 0.05
+            on_line = [at for _, at in arcs if is_by_boundary(key, clue, at, reach)]
+            assert len(on_line) >= 2, f"missing arcs: {clue}"
+        if key.construction(clue) == "parallel":
+            assert all(math.isclose(radius, yards(clue) * key.yard) for radius, _ in arcs)
 
 
 def check_shading(key):
@@ -344,6 +388,7 @@ def check_key(key, sheet, answer):
     check_workings(key)
     check_lines(key)
     check_numbers(key)
+    check_arcs(key)
     check_shading(key)
 
 
@@ -354,4 +399,5 @@ for level in LEVELS:
         subprocess.run([os.environ["PROGRAM"], *options], check=True)
         sheet, key = Sheet("map.svg"), Sheet("key.svg")
         assert sheet.words[-1] == key.words[-1] == f"Seed {seed}, {level}"
-        check_key(key, sheet, solve(sheet, level))
+        check_contents(sheet, level)
+        check_key(key, sheet, solve(sheet))
