@@ -95,7 +95,7 @@ spec fn ruled_from(clue: Clue) -> Point? {
 // Returns whether every reasonably careful student will agree about the clue at this point.
 pub fn is_clear_cut(clue: Clue, point: Point) -> Bool {
   claim if result { survives_a_slip(clue, point) } by { clearance_is_enough(clue, point) }
-  claim if result { survives_a_skew(clue, point) } by { clearance_is_enough(clue, point) }
+  claim if result { survives_a_skew(clue, point) }
 
   boundaries(clue).all(boundary => boundary.is_clear_of(point)) and not needs_extension(clue, point)
 }

@@ -5,12 +5,6 @@ proof fn clearance_is_enough(clue: Clue, point: Point) {
   require boundaries(clue).all(boundary => boundary.is_clear_of(point))
   claim survives_a_slip(clue, point), survives_a_skew(clue, point)
 
-  prove every slipped: Point {
-    if slipped.squared_distance(point) <= 900 { clue.fits(slipped) == clue.fits(point) }
-  } by {
-    one_slip(clue, point, slipped, 30)
-  }
-
   error = worst_error(clue, point)
   prove every slipped: Point {
     if slipped.squared_distance(point) <= error * error { clue.fits(slipped) == clue.fits(point) }
@@ -26,16 +20,10 @@ proof fn one_slip(clue: Clue, point: Point, slipped: Point, error: Int) {
 
   edges = boundaries(clue)
   (first, last) = (edges[0], edges[edges.size - 1])
-  margins_cover_the_error(clue, point)
   stays_on_its_side(first, point, slipped, error)
   stays_on_its_side(last, point, slipped, error)
   decided_by_sides(clue, point)
   decided_by_sides(clue, slipped)
-}
-
-proof fn margins_cover_the_error(clue: Clue, point: Point) {
-  claim worst_error(clue, point) <= margin(boundaries(clue)[0], point)
-  claim worst_error(clue, point) <= margin(boundaries(clue)[boundaries(clue).size - 1], point)
 }
 
 // How far Boundary.is_clear_of keeps this point away.
@@ -87,7 +75,6 @@ proof fn stays_on_its_side(boundary: Boundary, point: Point, slipped: Point, err
 
   (dx, dy) = (slipped.x - point.x, slipped.y - point.y)
   room = margin(boundary, point)
-  product_grows(error, error, room, room)
   match boundary {
     :circle(circle) => {
       (x, y) = (point.x - circle.centre.x, point.y - circle.centre.y)

@@ -19,7 +19,5 @@ proof fn small_remainders(a: Int, b: Int, offset: Int, divisor: Int, rest_x: Int
   require offset * divisor + a * rest_x + b * rest_y == 0
   claim offset.abs() <= a.abs() + b.abs()
 
-  mul_monotonic(rest_x.abs(), divisor.abs(), a.abs())
-  mul_monotonic(rest_y.abs(), divisor.abs(), b.abs())
   prove offset.abs() * divisor.abs() <= (a.abs() + b.abs()) * divisor.abs()
 }
