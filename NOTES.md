@@ -1,6 +1,10 @@
 # Notes
 
 ## Open questions
+- **May old seeds change their maps, to even the odds for every seed?** Rules 6 and 7 pull against
+  each other. On medium and hard, a spot by the middle wins up to three times as often as a blind
+  guess, and a middle letter about twice. Mending the search would part printed maps from their
+  keys. So every seed keeps its map, and the odds are evened only when the program picks the seed.
 - **How large is an ordinary pencil error?** SPEC.md doesn't say. School marking usually allows
   2 mm and 2°. The maps allow 3 mm, so that a line that's 2 mm out still misses a spot's cross, and
   2° on top of that for a line that's ruled outward from one point.
@@ -13,7 +17,8 @@
 3. An ordinary pencil error never puts a spot on the other side of a clue's boundary.
 4. A yard in a clue is a yard on the scale bar, on the map and on the key.
 5. The key's lines are the clues' boundaries, and it shades just the ground that fits every clue.
-6. The student's map doesn't give the answer away.
+6. The student's map doesn't give the answer away. When the program picks the seed, no letter and no
+   guess such as "the spot nearest the middle" wins more than twice as often as a blind guess.
 7. The same seed and level always give the same map, so a lost key can be made again.
 
 ## Other rules
