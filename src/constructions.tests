@@ -1,4 +1,4 @@
-import ./samples { oak, shed }
+import ./samples { oak, path, shed }
 import ./search { Level }
 
 fn arcs(clue: Clue) -> List<Arc> {
@@ -48,4 +48,8 @@ test "the compasses open no further than 9 cm, and their marks are by the garden
     expect each.centre.distance(each.through) <= 900.0
     expect -150.0 < each.through.x < 1850.0 and -150.0 < each.through.y < 1450.0
   }
+}
+
+test "a parallel that leaves the garden early still has two arcs" {
+  expect arcs(:beside(:within, 3, path)).size == 4
 }
