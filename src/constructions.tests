@@ -1,3 +1,6 @@
+import random
+import ./garden { Garden }
+import ./layout
 import ./samples { oak, path, shed }
 import ./search { Level }
 
@@ -52,4 +55,57 @@ test "the compasses open no further than 9 cm, and their marks are by the garden
 
 test "a parallel that leaves the garden early still has two arcs" {
   expect arcs(:beside(:within, 3, path)).size == 4
+}
+
+// Returns each clue that takes a ruler, including those that few maps would choose.
+fn ruled_clues(plan: Garden) -> List<Clue> {
+  var found = List<Clue>()
+  for straight in plan.straights {
+    for yards in 2..=6 { found.push(:beside(:within, yards, straight)) }
+    for other in plan.straights {
+      if straight.meets(other) { found.push(:nearer_straight(straight, other)) }
+    }
+  }
+
+  for i, landmark in plan.landmarks {
+    for way in Direction.all {
+      found.extend([:further(way, landmark), :toward(way, landmark)])
+    }
+
+    for other in plan.landmarks[..i] { found.push(:nearer(landmark, other)) }
+  }
+
+  found
+}
+
+// It takes this many gardens to have some whose path ends right by a corner.
+fn for_each_ruled_clue(check: fn(Garden, Clue)) {
+  var rng = random.new(1)
+  for _ in 0..2000 {
+    plan = layout.lay_out(edit rng) else continue
+    for clue in ruled_clues(plan) { check(plan, clue) }
+  }
+}
+
+// To within 0.2 mm, since a corner is rounded.
+fn Segment.is_in_line_with(self, point: Vector) -> Bool {
+  point.minus(@from).dot(@heading().turned()).abs() < 2.0
+}
+
+test "each line has two points to lay the ruler on" {
+  for_each_ruled_clue((_, clue) => {
+    var points = arcs(clue).map(each => each.through)
+    match clue {
+      :further(_, landmark) | :toward(_, landmark) => points.push(Vector.of(landmark.at))
+      :nearer_straight(near, far) =>
+        points.push(Vector.of(near.line().crossing(far.line()) else panic("they meet")))
+      :around(..) | :beside(..) | :nearer(..) => {}
+    }
+
+    for curve in curves(clue) {
+      :segment(line) = curve else panic("the clue takes a ruler")
+      on_line = points.filter(point => line.is_in_line_with(point))
+      expect on_line.any(one => on_line.any(other => one.distance(other) > 30.0))
+    }
+  })
 }
