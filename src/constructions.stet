@@ -2,7 +2,7 @@
 import ./boundaries { boundaries }
 import ./clues { Clue, Direction }
 import ./garden
-import ./geometry { Circle, Line, yard }
+import ./geometry { Circle, Line, millimetre, yard }
 import ./pen { Segment, Vector }
 import ./scenery { extent }
 
@@ -88,13 +88,13 @@ const opening = 2.0 * F64(yard)
 pub fn marks(clue: Clue) -> List<Mark> {
   match clue {
     :around(..) => []
-    :beside(_, yards, straight) => parallel_marks(extent(straight), F64(yards * yard))
+    :beside(_, _, straight) =>
+      ruled_lines(clue).flat_map(parallel => parallel_marks(extent(straight), parallel))
     :nearer(near, far) =>
       bisector_marks(Segment { from: Vector.of(near.at), to: Vector.of(far.at) })
     :nearer_straight(near, far) => {
       corner = Vector.of(near.line().crossing(far.line()) else return [])
-      curves(clue).flat_map(curve => {
-        :segment(bisector) = curve else panic("an angle's bisector is straight")
+      ruled_lines(clue).flat_map(bisector => {
         way = corner.heading(bisector.end_furthest_from(corner))
         angle_marks(corner, along(extent(near), way), along(extent(far), way))
       })
@@ -109,6 +109,13 @@ pub fn marks(clue: Clue) -> List<Mark> {
   }
 }
 
+fn ruled_lines(clue: Clue) -> List<Segment> {
+  curves(clue).map(curve => {
+    :segment(line) = curve else panic("the clue isn't a distance from a landmark")
+    line
+  })
+}
+
 fn step(direction: Direction) -> Vector { Vector { x: F64(direction.dx), y: F64(direction.dy) } }
 
 // Returns whichever of the segment's two headings is closer to `way`.
@@ -118,18 +125,20 @@ fn along(segment: Segment, way: Vector) -> Vector {
 
 fn arc(centre: Vector, through: Vector) -> Mark { :arc(Arc { centre, through }) }
 
-// A parallel touches two arcs whose centres are on the straight.
-fn parallel_marks(straight: Segment, distance: F64) -> List<Mark> {
+// A parallel touches two arcs whose centres are on the straight. The garden cuts the two lines off
+// at different places, so the arcs go in the stretch where they run side by side.
+fn parallel_marks(straight: Segment, parallel: Segment) -> List<Mark> {
+  (one, other) = (straight.distance_along(parallel.from), straight.distance_along(parallel.to))
+  start = max(min(one, other), 0.0)
+  end = min(max(one, other), straight.length())
+
+  // They stay a centimetre apart, even if the parallel only clips a corner.
+  spread = max((end - start) / 4.0, F64(5 * millimetre))
   var found = List<Mark>()
-  for fraction in [0.25, 0.75] {
-    centre = straight.from.part_way(straight.to, fraction)
-    for side in [-distance, distance] {
-      through = centre.plus(straight.heading().turned().times(side))
-      if garden.contains(through.rounded()) {
-        found.push(arc(centre, through))
-        found.push(:guide(Segment { from: centre, to: through }))
-      }
-    }
+  for side in [-spread, spread] {
+    centre = straight.point_at((start + end) / 2.0 + side)
+    through = parallel.point_at(parallel.distance_along(centre))
+    found.extend([arc(centre, through), :guide(Segment { from: centre, to: through })])
   }
 
   found

@@ -57,6 +57,14 @@ test "a parallel that leaves the garden early still has two arcs" {
   expect arcs(:beside(:within, 3, path)).size == 4
 }
 
+test "the arcs for an edge's parallel are half of its length apart" {
+  var rng = random.new(1)
+  plan = layout.lay_out(edit rng) else panic("this garden has room")
+  edge = each(plan.straights.filter(straight => straight.kind.is_edge))
+  [one, other] = arcs(:beside(:within, each(2..=6), edge)) else panic("a parallel has two arcs")
+  expect one.through.distance(other.through).is_near(extent(edge).length() / 2.0, 1e-6)
+}
+
 // Returns each clue that takes a ruler, including those that few maps would choose.
 fn ruled_clues(plan: Garden) -> List<Clue> {
   var found = List<Clue>()
@@ -102,8 +110,7 @@ test "each line has two points to lay the ruler on" {
       :around(..) | :beside(..) | :nearer(..) => {}
     }
 
-    for curve in curves(clue) {
-      :segment(line) = curve else panic("the clue takes a ruler")
+    for line in ruled_lines(clue) {
       on_line = points.filter(point => line.is_in_line_with(point))
       expect on_line.any(one => on_line.any(other => one.distance(other) > 30.0))
     }

@@ -44,6 +44,12 @@ pub fn Vector.pair(self) -> Text { "{@x.round_to(1)} {@y.round_to(1)}" }
 pub data Segment { from: Vector, to: Vector }
 
 pub fn Segment.heading(self) -> Vector { @from.heading(@to) }
+pub fn Segment.length(self) -> F64 { @from.distance(@to) }
+
+// Returns how far past `from` the foot of the point's perpendicular is.
+pub fn Segment.distance_along(self, point: Vector) -> F64 { point.minus(@from).dot(@heading()) }
+
+pub fn Segment.point_at(self, distance: F64) -> Vector { @from.plus(@heading().times(distance)) }
 
 pub fn Segment.end_nearest_to(self, point: Vector) -> Vector {
   if point.distance(@from) <= point.distance(@to) { @from } else { @to }
