@@ -116,3 +116,7 @@ test "each line has two points to lay the ruler on" {
     }
   })
 }
+
+test "an angle by the garden's corner isn't bisected on top of the terrier" {
+  expect search.make_puzzle(553916, :hard).clues.flat_map(arcs).all(each => each.through.y > -140.0)
+}
