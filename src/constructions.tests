@@ -120,3 +120,22 @@ test "each line has two points to lay the ruler on" {
 test "an angle by the garden's corner isn't bisected on top of the terrier" {
   expect search.make_puzzle(553916, :hard).clues.flat_map(arcs).all(each => each.through.y > -140.0)
 }
+
+fn Segment.touches(self, point: Vector) -> Bool {
+  @is_in_line_with(point) and -2.0 < @distance_along(point) < @length() + 2.0
+}
+
+test "the compass point stands on something that's drawn, and each arc is by the garden" {
+  for_each_ruled_clue((plan, clue) => {
+    var lines = plan.straights.map(extent)
+    for mark in marks(clue) {
+      if mark is :guide(guide) { lines.push(guide) }
+    }
+
+    for each in arcs(clue) {
+      is_on_a_dot = plan.landmarks.any(landmark => Vector.of(landmark.at) == each.centre)
+      expect is_on_a_dot or lines.any(line => line.touches(each.centre))
+      expect -110.0 < each.through.x < 1810.0 and -110.0 < each.through.y < 1410.0
+    }
+  })
+}
