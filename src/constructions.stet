@@ -93,10 +93,10 @@ pub fn marks(clue: Clue) -> List<Mark> {
     :nearer(near, far) =>
       bisector_marks(Segment { from: Vector.of(near.at), to: Vector.of(far.at) })
     :nearer_straight(near, far) => {
-      corner = Vector.of(near.line().crossing(far.line()) else return [])
+      corner = Vector.of(near.line().crossing(far.line()) else panic("a puzzle's straights meet"))
       ruled_lines(clue).flat_map(bisector => {
         way = corner.heading(bisector.end_furthest_from(corner))
-        angle_marks(corner, along(extent(near), way), along(extent(far), way))
+        corner_marks(corner, along(extent(near), way), along(extent(far), way))
       })
     }
     :further(direction, landmark) => {
@@ -155,10 +155,26 @@ fn bisector_marks(between: Segment) -> List<Mark> {
   found
 }
 
+// An edge may end before the compasses reach it. It's then extended by a guide, and they open only
+// half as far, to keep off the rest of the sheet.
+fn corner_marks(corner: Vector, first_arm: Vector, second_arm: Vector) -> List<Mark> {
+  short_arms = [first_arm, second_arm].filter(
+    arm => not garden.contains(corner.plus(arm.times(opening)).rounded())
+  )
+  radius = if short_arms.is_empty() { opening } else { opening / 2.0 }
+  short_arms.map(arm => arm_guide(corner, arm, radius))
+    + angle_marks(corner, first_arm, second_arm, radius)
+}
+
+// It runs a little past the arc that cuts it.
+fn arm_guide(corner: Vector, arm: Vector, radius: F64) -> Mark {
+  :guide(Segment { from: corner, to: corner.plus(arm.times(1.15 * radius)) })
+}
+
 // An arc from the corner cuts both arms, and equal arcs from those cuts cross on the bisector.
-fn angle_marks(corner: Vector, first_arm: Vector, second_arm: Vector) -> List<Mark> {
-  first = corner.plus(first_arm.times(opening))
-  second = corner.plus(second_arm.times(opening))
+fn angle_marks(corner: Vector, first_arm: Vector, second_arm: Vector, radius: F64) -> List<Mark> {
+  first = corner.plus(first_arm.times(radius))
+  second = corner.plus(second_arm.times(radius))
   crossing = first.plus(second).minus(corner)
   [arc(corner, first), arc(corner, second), arc(first, crossing), arc(second, crossing)]
 }
@@ -182,8 +198,8 @@ fn perpendicular_marks(point: Vector, foot: Vector) -> List<Mark> {
 fn quarter_turn_marks(point: Vector, ahead: Vector) -> List<Mark> {
   var found = List<Mark>()
   for arm in [ahead, ahead.turned(), ahead.turned().times(-1.0)] {
-    found.push(:guide(Segment { from: point, to: point.plus(arm.times(1.15 * opening)) }))
-    if arm != ahead { found.append(angle_marks(point, ahead, arm)) }
+    found.push(arm_guide(point, arm, opening))
+    if arm != ahead { found.append(angle_marks(point, ahead, arm, opening)) }
   }
 
   found
