@@ -14,7 +14,8 @@ import subprocess
 import xml.etree.ElementTree as ElementTree
 
 # On the hard level, seeds 1266 and 2102 have two bisectors that meet on the garden's edge.
-SEEDS = [*range(100), 1266, 2102, 2**32 - 1]
+# The next three have a short arm of a quarter turn, with little room for its number.
+SEEDS = [*range(100), 1266, 2102, 412389, 871616, 947647, 2**32 - 1]
 BASICS = ["circle", "bisector", "parallel"]
 LEVELS = {
     "easy": (BASICS, "ABCDEFGHJK"),
@@ -376,6 +377,19 @@ def check_numbers(key):
         assert min(gap(shape, at) for shape in drawn) < 0.05, f"{number} is off its line"
 
 
+def check_nothing_is_hidden(key):
+    """No numbered disc covers a dot, a cross, a letter or another number."""
+    [garden] = having(key.root, "garden")
+    # Each is a middle and a radius.
+    shown = [(key.read_dot(landmark), 0.8) for landmark in having(garden, "landmark")]
+    for spot in having(garden, "spot"):
+        cross = key.read_cross(spot)
+        shown += [(cross, 1.6), (cross + key.position(spot.find("{*}g")) - 2j, 1.6)]
+    for number, _, at in badges(key, garden):
+        assert all(abs(at - other) > 2.4 + size for other, size in shown), f"{number} hides a mark"
+        shown.append((at, 2.4))
+
+
 def check_key(key, sheet, answer):
     for part in ["corner", "yard", "north", "features", "spots", "clues"]:
         assert getattr(key, part) == getattr(sheet, part), f"the key has a different {part}"
@@ -388,6 +402,7 @@ def check_key(key, sheet, answer):
     check_workings(key)
     check_lines(key)
     check_numbers(key)
+    check_nothing_is_hidden(key)
     check_arcs(key)
     check_shading(key)
 
