@@ -3,6 +3,7 @@ import markup
 import ./clues { Clue }
 import ./constructions { curves }
 import ./garden
+import ./geometry { millimetre }
 import ./pen { Vector, ink }
 import ./pictures
 import ./puzzle { Puzzle }
@@ -82,15 +83,22 @@ fn badges(puzzle: Puzzle) -> List<Html> {
       .flat_map(curve => curve.samples())
     for curve in curves(clue) {
       // A curve that only clips a corner has no room for a number.
-      place = curve.samples()
-          .max_by(point => min(room(point, taken), 2.0 * room(point, other_lines)))
-        else continue
+      place = curve.samples().max_by(point => suitability(point, taken, other_lines)) else continue
       drawn.push(scenery.placed(place, sheet.badge(i, colours[i])))
       taken.push(place)
     }
   }
 
   drawn
+}
+
+// From this far, a number can't hide what's at a busy place.
+const badge_clearance = F64(6 * millimetre)
+
+// Hiding nothing comes before keeping away from the other lines.
+fn suitability(point: Vector, taken: [Vector], other_lines: [Vector]) -> (F64, F64) {
+  gap = room(point, taken)
+  (min(gap, badge_clearance), min(gap, 2.0 * room(point, other_lines)))
 }
 
 fn room(point: Vector, others: [Vector]) -> F64 {

@@ -32,9 +32,10 @@ pub fn spot(marked: Spot, colour: Str) -> Html {
     """
 }
 
-// Returns points that between them cover the pictures, the names and the spots.
+// Returns points that between them cover the pictures, their dots, the names and the spots.
 pub fn busy_places(plan: Garden, spots: [Spot]) -> List<Vector> {
   var places = spots.map(marked => Vector.of(marked.at).plus(Vector { x: 15.0, y: -10.0 }))
+  places.append(plan.landmarks.map(landmark => Vector.of(landmark.at)))
   places.append(plan.straights.map(straight => Vector.of(straight.through)))
   for shift in [-50.0, 50.0] {
     for landmark in plan.landmarks {
