@@ -19,3 +19,9 @@ cmp beside-file.svg key.svg
 "$PROGRAM" --seed 7 --key beside-pipe.svg | cmp - map.svg
 cmp beside-pipe.svg key.svg
 "$PROGRAM" --seed 7 -o sheet.svg --key /dev/stdout | cmp - key.svg
+
+# Saving the map replaces the file that standard output leads to, so the key would go nowhere.
+status=0
+"$PROGRAM" --seed 7 -o sheet.svg --key /dev/stdout > sheet.svg || status=$?
+test $status = 2
+cmp sheet.svg map.svg
