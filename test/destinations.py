@@ -1,0 +1,41 @@
+#!/usr/bin/env python3
+"""Sends the two sheets to every pair of names, where standard output is one of the files too.
+
+The map always arrives. The program exits with 0 just if the key does, and with 2 if they'd share.
+"""
+import itertools
+import os
+import subprocess
+import tempfile
+from pathlib import Path
+
+COMMAND = [os.environ["PROGRAM"], "--seed", "7", "--level", "easy"]
+
+# Each name, and the file that it leads to.
+FILES = {
+    "printed.svg": "printed.svg",
+    "/dev/stdout": "printed.svg",
+    "/dev/fd/1": "printed.svg",
+    "old.svg": "old.svg",
+    "link-to-old.svg": "old.svg",
+    "new.svg": "new.svg",
+    "./new.svg": "new.svg",
+    "link-to-new.svg": "new.svg",
+}
+
+subprocess.run([*COMMAND, "-o", "map.svg", "--key", "key.svg"], check=True)
+for out, key in itertools.product([None, *FILES], FILES):
+    options = [*(["-o", out] if out else []), "--key", key]
+    with tempfile.TemporaryDirectory(dir=".") as name:
+        folder = Path(name)
+        (folder / "old.svg").write_text("last week's sheet")
+        for target in ["old.svg", "new.svg"]:
+            (folder / f"link-to-{target}").symlink_to(target)
+        with open(folder / "printed.svg", "wb") as printed:
+            status = subprocess.run([*COMMAND, *options], cwd=folder, stdout=printed).returncode
+
+        map_file, key_file = folder / FILES[out or "/dev/stdout"], folder / FILES[key]
+        assert status == (2 if map_file == key_file else 0), f"{options} exited with {status}"
+        assert map_file.read_bytes() == Path("map.svg").read_bytes(), options
+        if status == 0:
+            assert key_file.read_bytes() == Path("key.svg").read_bytes(), options
