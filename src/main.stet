@@ -48,14 +48,22 @@ fn run(options: Options) {
 
   edition = "Seed {seed}, {options.level.name}"
 
-  // The map goes first. Two names for one file can only be told once it exists, and by then it
+  // Saving the map puts a new file in the old one's place, and standard output stays with the old.
+  was_shared = options.sheets_share_a_file()
+
+  // The map goes first. Two names for a new file can only be told once it exists, and by then it
   // should hold the sheet that's safe to hand out.
   map = sheet.map(puzzle.plan, puzzle.spots, puzzle.clues, edition)
   io.save_or_print(options.out?.path(), add => add(map))
 
   key_file = options.key else return
-  map_file: Path = options.out?.path() else "/dev/stdout"
-  if io.is_same_file(map_file, key_file.path()) { fail SameFile {} }
+  if was_shared or options.sheets_share_a_file() { fail SameFile {} }
 
   io.save_or_print(key_file.path(), add => add(key.key(puzzle, edition)))
+}
+
+fn Options.sheets_share_a_file(self) -> Bool {
+  key_file = @key else return false
+  map_file: Path = @out?.path() else "/dev/stdout"
+  io.is_same_file(map_file, key_file.path())
 }
