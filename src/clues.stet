@@ -1,5 +1,5 @@
 // What a clue says, and where it's true.
-import ./garden { Garden, Landmark, Straight }
+import ./garden { Garden, Landmark, Straight, is_only_landmark, is_only_straight }
 import ./geometry { Point, yard }
 
 // With a yard to the centimetre, school compasses open this far.
@@ -49,6 +49,8 @@ fn distance_sentence(reach: Reach, yards: Yards, label: Str) -> Text {
 // Returns whether a student who looks up the clue's names on this plan finds just the things that
 // it's measured from, and for two straights, the corner where they meet.
 pub fn Clue.is_about(self, plan: Garden) -> Bool {
+  claim if result { has_one_reading(self, plan) }
+
   match self {
     :around(_, _, landmark) | :further(_, landmark) | :toward(_, landmark) =>
       plan.names_landmark(landmark)
@@ -56,6 +58,17 @@ pub fn Clue.is_about(self, plan: Garden) -> Bool {
     :nearer(near, far) => plan.names_landmark(near) and plan.names_landmark(far)
     :nearer_straight(near, far) =>
       plan.names_straight(near) and plan.names_straight(far) and near.meets(far)
+  }
+}
+
+// This is worded without `is_about`, so that a slip there can't change the claim too.
+pub spec fn has_one_reading(clue: Clue, plan: Garden) -> Bool {
+  match clue {
+    :around(_, _, landmark) | :further(_, landmark) | :toward(_, landmark) =>
+      is_only_landmark(landmark, plan)
+    :beside(_, _, straight) => is_only_straight(straight, plan)
+    :nearer(near, far) => is_only_landmark(near, plan) and is_only_landmark(far, plan)
+    :nearer_straight(near, far) => is_only_straight(near, plan) and is_only_straight(far, plan)
   }
 }
 

@@ -57,14 +57,31 @@ pub data Garden { terrier: Text, landmarks: List<Landmark>, straights: List<Stra
 
 // Returns whether the landmark is here, and nothing else has its name.
 pub fn Garden.names_landmark(self, landmark: Landmark) -> Bool {
+  claim if result { is_only_landmark(landmark, self) }
+
   @landmarks.has(landmark) and @count_named(landmark.kind.label) == 1
 }
 
 pub fn Garden.names_straight(self, straight: Straight) -> Bool {
+  claim if result { is_only_straight(straight, self) }
+
   @straights.has(straight) and @count_named(straight.kind.label) == 1
 }
 
 fn Garden.count_named(self, label: Str) -> Int {
   @landmarks.count(landmark => landmark.kind.label == label)
     + @straights.count(straight => straight.kind.label == label)
+}
+
+// It's on the plan, and whatever there has its name is the same thing.
+pub spec fn is_only_landmark(named: Landmark, plan: Garden) -> Bool {
+  plan.landmarks.has(named)
+    and plan.landmarks.all(other => other == named or other.kind.label != named.kind.label)
+    and plan.straights.all(other => other.kind.label != named.kind.label)
+}
+
+pub spec fn is_only_straight(named: Straight, plan: Garden) -> Bool {
+  plan.straights.has(named)
+    and plan.straights.all(other => other == named or other.kind.label != named.kind.label)
+    and plan.landmarks.all(other => other.kind.label != named.kind.label)
 }

@@ -1,7 +1,7 @@
 // A fair puzzle. This module is the only way to make one, so whatever is drawn has passed its
 // check.
 import ./boundaries { is_clear_cut, survives_a_skew, survives_a_slip }
-import ./clues { Clue }
+import ./clues { Clue, has_one_reading }
 import ./garden { Garden }
 import ./geometry { Point }
 
@@ -41,6 +41,11 @@ pub type Puzzle {
     every spot in @spots { survives_a_skew(clue, spot.at) }
   }
 
+  // An angle has a corner, without which `survives_a_skew` would allow nothing for the 2°.
+  claim every clue in @clues {
+    if clue is :nearer_straight(near, far) { near.line().crossing(far.line()) is not none }
+  }
+
   // A letter on the key names just one spot.
   claim every i, spot in @spots {
     every j in 0..i { @spots[j].letter != spot.letter }
@@ -48,6 +53,7 @@ pub type Puzzle {
 
   // A clue holds its own copy of a landmark or a straight, which has to be the one that's drawn.
   claim every clue in @clues { clue.is_about(@plan) }
+  claim every clue in @clues { has_one_reading(clue, @plan) }
 
 spec fn fails_only(clues: [Clue], failed: Int, point: Point) -> Bool {
   every i, clue in clues { clue.fits(point) == (i != failed) }
