@@ -23,6 +23,13 @@ test "a random map can be made again from the seed that's printed on it" with sc
   })
 }
 
+test "without a seed, it doesn't keep making the same map" with scenarios {
+  with_tool(() => {
+    maps = List.filled_by(3, _ => run_command("--level easy").stdout)
+    expect Set.of(maps).size > 1
+  })
+}
+
 test "a wrong option is refused" with scenarios {
   with_tool(() => {
     refused = run_command(each("--seed -1", "--seed 4294967296", "--level fiendish", "map.svg"))
