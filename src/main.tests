@@ -65,3 +65,17 @@ test "the key never takes the map's place" with scenarios {
     expect read_file("sheet.svg") == run_command("--seed 7").stdout
   })
 }
+
+test "a key marks a map that was printed before the pictures changed" with scenarios {
+  (options, letter) = each(
+    ("--level easy --seed 924332", "G"),
+    ("--level medium --seed 235664", "H"),
+    ("--level hard --seed 403052", "M"),
+    ("--level easy --seed 375", "K"),
+    ("--level easy --seed 27", "H"),
+  )
+  with_tool(() => {
+    expect run_command("{options} -o map.svg --key key.svg") == CommandResult {}
+    expect read_file("key.svg") is some(saved) and saved.contains(">Key: the bone is at {letter}<")
+  })
+}

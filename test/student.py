@@ -6,6 +6,7 @@ It shares nothing with the program. It measures in millimetres of paper, takes i
 scale bar and its north from the arrow, and reads the clues as English.
 """
 import cmath
+import hashlib
 import itertools
 import math
 import os
@@ -22,6 +23,8 @@ LEVELS = {
     "medium": ([*BASICS, "perpendicular"], "ABCDEFGHJKLMNPQ"),
     "hard": ([*BASICS, "angle bisector", "quarter turn"], "ABCDEFGHJKLMNPQRSTUV"),
 }
+# Of seeds 0 to 99, as they've been handed out. If one changes, mend the code and leave it as it is.
+FINGERPRINTS = dict(easy="1813d161547066a2", medium="698bc73b9f7ffaa4", hard="e0f7654e53caf2f4")
 PENCIL_ERROR = 3.0
 RULER_ERROR = cmath.rect(1, math.radians(2))
 NUMBERS = dict(two=2, three=3, four=4, five=5, six=6, seven=7, eight=8, nine=9)
@@ -407,7 +410,14 @@ def check_key(key, sheet, answer):
     check_shading(key)
 
 
+def fingerprint(sheets):
+    """Covers all that has to line up when a new key is laid over an old map."""
+    parts = [(each.corner, each.yard, each.features, each.spots, each.clues) for each in sheets]
+    return hashlib.sha256(repr(parts).encode()).hexdigest()[:16]
+
+
 for level in LEVELS:
+    keys = {}
     for seed in SEEDS:
         options = ["--seed", str(seed), "--level", level, "-o", "map.svg", "--key", "key.svg"]
         print(*options)
@@ -416,3 +426,6 @@ for level in LEVELS:
         assert sheet.words[-1] == key.words[-1] == f"Seed {seed}, {level}"
         check_contents(sheet, level)
         check_key(key, sheet, solve(sheet))
+        keys[seed] = key
+    found = fingerprint(keys[seed] for seed in range(100))
+    assert found == FINGERPRINTS[level], f"{level} keys no longer mark the old maps: {found}"
