@@ -1,0 +1,21 @@
+import ./search
+
+// Returns the value of each attribute that has this name.
+fn attributes(drawing: Html, name: Str) -> List<Text> {
+  var values = List<Text>()
+  for word in drawing.xml().words() {
+    if word.strip_prefix("{name}='") is some(rest) { values.push(rest.cut('\'').0) }
+  }
+
+  values
+}
+
+test "on easy 924332, D is more than four yards from the path's side too" {
+  puzzle = search.make_puzzle(924332, :easy)
+  path = puzzle.plan.straights.first_where(each => each.kind is :path) else panic("there's no path")
+  decoy = puzzle.spots.first_where(each => each.letter == 'D') else panic("there's no D")
+  from_line = path.line().offset(decoy.at).abs() / path.normal.length
+
+  widths = attributes(surface(path), "stroke-width").filter_map(width => width.to_int())
+  expect widths.max() is some(widest) and from_line - widest / 2 > 400
+}
