@@ -92,10 +92,24 @@ spec fn ruled_from(clue: Clue) -> Point? {
   }
 }
 
+// A clue that gives yards from a straight says the same of the point, whether they're measured from
+// the black line, from either side of its picture, or from anywhere between.
+pub spec fn is_alike_from_the_side(clue: Clue, point: Point) -> Bool {
+  :beside(reach, yards, straight) = clue else return true
+  (spread, scale) = (straight.kind.spread, straight.normal.length)
+  every start in -spread..=spread {
+    is_within = (straight.line().offset(point) - start * scale).abs() <= yards * yard * scale
+    clue.fits(point) == (is_within == (reach is :within))
+  }
+}
+
 // Returns whether every reasonably careful student will agree about the clue at this point.
 pub fn is_clear_cut(clue: Clue, point: Point) -> Bool {
   claim if result { survives_a_slip(clue, point) } by { clearance_is_enough(clue, point) }
   claim if result { survives_a_skew(clue, point) }
+  claim if result { is_alike_from_the_side(clue, point) } by {
+    sides_are_within_the_margin(clue, point)
+  }
 
   boundaries(clue).all(boundary => boundary.is_clear_of(point)) and not needs_extension(clue, point)
 }

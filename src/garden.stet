@@ -20,13 +20,14 @@ pub table LandmarkKind | label: Str    | is_tree: Bool {
 // Something that's measured from a single point.
 pub data Landmark { kind: LandmarkKind, at: Point }
 
-pub table StraightKind | label: Str     | is_edge: Bool {
-  house                | "house"        | true
-  wall                 | "wall"         | true
-  hedge                | "hedge"        | true
-  tall_fence           | "tall fence"   | true
-  picket_fence         | "picket fence" | false
-  path                 | "path"         | false
+// `spread` is how far its picture reaches into the garden from its black line.
+pub table StraightKind | label: Str     | is_edge: Bool | spread: Int {
+  house                | "house"        | true          | 0
+  wall                 | "wall"         | true          | 0
+  hedge                | "hedge"        | true          | 0
+  tall_fence           | "tall fence"   | true          | 0
+  picket_fence         | "picket fence" | false         | 13
+  path                 | "path"         | false         | 45
 }
 
 // A step at right angles to a straight. Each is a Pythagorean triple, so that distances from the

@@ -1,6 +1,6 @@
 // A fair puzzle. This module is the only way to make one, so whatever is drawn has passed its
 // check.
-import ./boundaries { is_clear_cut, survives_a_skew, survives_a_slip }
+import ./boundaries { is_clear_cut, is_alike_from_the_side, survives_a_skew, survives_a_slip }
 import ./clues { Clue, has_one_reading }
 import ./garden { Garden }
 import ./geometry { Point }
@@ -39,6 +39,11 @@ pub type Puzzle {
   // Nor does that error together with a line that's ruled 2° askew.
   claim every clue in @clues {
     every spot in @spots { survives_a_skew(clue, spot.at) }
+  }
+
+  // Nor does measuring yards from the side of the path or the picket fence.
+  claim every clue in @clues {
+    every spot in @spots { is_alike_from_the_side(clue, spot.at) }
   }
 
   // An angle has a corner, without which `survives_a_skew` would allow nothing for the 2°.

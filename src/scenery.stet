@@ -61,12 +61,13 @@ pub fn extent(straight: Straight) -> Segment {
 }
 
 fn surface(straight: Straight) -> Html {
+  width = 2 * straight.kind.spread
   match straight.kind {
     :path => {
       outline = extent(straight).extended(24.0).outline()
-      "{stroke(outline, "#dccba6", 90)}{stroke(outline, "#f3ead6", 84)}"
+      "{stroke(outline, "#dccba6", width)}{stroke(outline, "#f3ead6", width - 6)}"
     }
-    :picket_fence => stroke(extent(straight).outline(), "#b08c5e", 26, dashes: "8 26")
+    :picket_fence => stroke(extent(straight).outline(), "#b08c5e", width, dashes: "8 26")
     :house => band(straight, "#cdd2da", "#aab1bd", dashes: "3 22")
     :wall => band(straight, "#e8b7a0", "#fbf1ea", dashes: "4 62")
     :hedge => band(straight, "#b3cf97", "#9cbe7e", dashes: "22 14 10 18")

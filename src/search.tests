@@ -72,3 +72,23 @@ test "the clues together may keep one spot's share of the ground, and no more" {
   ground = List.filled_by(100, i => at(if i < kept { 900 } else { 100 }, 100))
   expect is_exposed([:further(:north, oak), :further(:east, oak)], ground, 10) == (kept == 11)
 }
+
+// This isn't so of every angle that's clear cut. The sharpest ones are too dull to be chosen.
+test "measuring from a side never changes which of two straights is nearer" {
+  var rng = random.new(1)
+  for _ in 0..1000 {
+    plan = layout.lay_out(edit rng) else continue
+    ground = layout.open_ground(edit rng, plan)
+    for clue in candidates(plan, :angle_bisector).filter(each => is_interesting(each, ground)) {
+      :nearer_straight(near, far) = clue else panic("an angle is between two straights")
+      spread = F64(max(near.kind.spread, far.kind.spread))
+      close_calls =
+        ground.filter(point => (distance(point, near) - distance(point, far)).abs() <= spread)
+      expect not close_calls.any(point => is_clear_cut(clue, point))
+    }
+  }
+}
+
+fn distance(point: Point, straight: garden.Straight) -> F64 {
+  F64(straight.line().offset(point).abs()) / F64(straight.normal.length)
+}

@@ -6,6 +6,7 @@ It shares nothing with the program. It measures in millimetres of paper, takes i
 scale bar and its north from the arrow, and reads the clues as English.
 """
 import cmath
+import copy
 import hashlib
 import itertools
 import math
@@ -16,7 +17,8 @@ import xml.etree.ElementTree as ElementTree
 
 # On the hard level, seeds 1266 and 2102 have two bisectors that meet on the garden's edge.
 # The next three have a short arm of a quarter turn, with little room for its number.
-SEEDS = [*range(100), 1266, 2102, 412389, 871616, 947647, 2**32 - 1]
+# The three after those have a spot that a wide path would put in doubt.
+SEEDS = [*range(100), 1266, 2102, 412389, 871616, 947647, 924332, 235664, 403052, 2**32 - 1]
 BASICS = ["circle", "bisector", "parallel"]
 LEVELS = {
     "easy": (BASICS, "ABCDEFGHJK"),
@@ -229,6 +231,28 @@ def solve(sheet):
     return answer
 
 
+def drawn_width(sheet, name):
+    """Returns the width of the widest stroke that runs along a straight's black line."""
+    widths = []
+    for path in having(sheet.root, "garden")[0].findall("{*}path"):
+        ends = sheet.points(path.get("d"))
+        if all(sheet.distance(end, name, to_ends=False) < 0.05 for end in ends):
+            widths.append(float(path.get("stroke-width")) * sheet.unit)
+    return max(widths)
+
+
+def check_sides(sheet):
+    """No clue says anything else of a spot to a student who measures from a straight's side."""
+    for name, way in itertools.product(["path", "picket fence"], [1j, -1j]):
+        start, end = sheet.features[name]
+        step = way * (end - start) / abs(end - start) * drawn_width(sheet, name) / 2
+        misread = copy.copy(sheet)
+        misread.features = {**sheet.features, name: [start + step, end + step]}
+        for clue, (letter, at) in itertools.product(sheet.clues, sheet.spots.items()):
+            assert misread.fits(clue, at) == sheet.fits(clue, at), f"{letter} is in doubt: {clue}"
+    assert drawn_width(sheet, "path") <= 4, "the path is over 4 mm wide"
+
+
 def shapes(sheet, path):
     """Reads a path's outline as circles, (centre, radius), and lists of corners."""
     found = []
@@ -425,6 +449,8 @@ for level in LEVELS:
         sheet, key = Sheet("map.svg"), Sheet("key.svg")
         assert sheet.words[-1] == key.words[-1] == f"Seed {seed}, {level}"
         check_contents(sheet, level)
+        for each in [sheet, key]:
+            check_sides(each)
         check_key(key, sheet, solve(sheet))
         keys[seed] = key
     found = fingerprint(keys[seed] for seed in range(100))

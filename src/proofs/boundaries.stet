@@ -26,6 +26,25 @@ proof fn one_slip(clue: Clue, point: Point, slipped: Point, error: Int) {
   decided_by_sides(clue, slipped)
 }
 
+// No picture spreads further from its black line than a pencil error.
+proof fn sides_are_within_the_margin(clue: Clue, point: Point) {
+  require boundaries(clue).all(boundary => boundary.is_clear_of(point))
+  claim is_alike_from_the_side(clue, point)
+
+  if clue is :beside(_, _, straight) {
+    beyond_the_margin(boundaries(clue)[0], straight.normal.length, point)
+    beyond_the_margin(boundaries(clue)[1], straight.normal.length, point)
+    prove straight.kind.spread <= pencil_error
+  }
+}
+
+// Takes the square root of Line.is_clear_of.
+proof fn beyond_the_margin(parallel: Boundary, length: Int, point: Point) {
+  require parallel is :line(line, none) and line.a * line.a + line.b * line.b == length * length
+  require length > 0, parallel.is_clear_of(point)
+  claim side(parallel, point).abs() > pencil_error * length
+}
+
 // How far Boundary.is_clear_of keeps this point away.
 spec fn margin(boundary: Boundary, point: Point) -> Int {
   :line(_, some(pivot)) = boundary else return pencil_error
