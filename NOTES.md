@@ -16,12 +16,15 @@ None.
 7. The same seed and level always give the same map, so a key that's made today marks a map that was
    printed earlier. "The same map" means the same garden, dots, black lines, spots, letters, clues
    and answer. Pictures may change. Old seeds keep their maps, though made-up ones favour the middle.
+8. A clue that gives yards from the path says the same of every spot, whether it's measured from the
+   path's side or its black line.
 
 ## Other rules
 - The garden is 17 by 13 yards, with north at the top. It has three trees, two other landmarks, and
   a path and a picket fence that cross it.
 - No answer depends on whether a student extends a slanting path or fence past the garden's edge.
 - Distances run from a landmark's dot, or at right angles from the black line of anything straight.
+- The path is drawn 4 mm wide at most, on both sheets, with its name beside it.
 - A circle gets just the 3 mm. So does a parallel, since it's ruled through two measured points.
 - Compasses never have to open more than 9 cm.
 - Each ruled line on the key has two points to lay the ruler on, and the compass point always stands

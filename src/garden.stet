@@ -27,7 +27,7 @@ pub table StraightKind | label: Str     | is_edge: Bool | spread: Int {
   hedge                | "hedge"        | true          | 0
   tall_fence           | "tall fence"   | true          | 0
   picket_fence         | "picket fence" | false         | 13
-  path                 | "path"         | false         | 45
+  path                 | "path"         | false         | 18
 }
 
 // A step at right angles to a straight. Each is a Pythagorean triple, so that distances from the

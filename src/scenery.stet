@@ -65,7 +65,7 @@ fn surface(straight: Straight) -> Html {
   match straight.kind {
     :path => {
       outline = extent(straight).extended(24.0).outline()
-      "{stroke(outline, "#dccba6", width)}{stroke(outline, "#f3ead6", width - 6)}"
+      "{stroke(outline, "#c9b384", width)}{stroke(outline, "#efe2c4", width - 6)}"
     }
     :picket_fence => stroke(extent(straight).outline(), "#b08c5e", width, dashes: "8 26")
     :house => band(straight, "#cdd2da", "#aab1bd", dashes: "3 22")
@@ -106,8 +106,7 @@ fn name_place(straight: Straight) -> Vector {
 
   line = extent(straight)
   end = line.end_furthest_from(through)
-  gap = if straight.kind is :path { 26.0 } else { 36.0 }
-  through.part_way(end, 0.6).minus(line.heading().turned().times(gap))
+  through.part_way(end, 0.6).minus(line.heading().turned().times(36.0))
 }
 
 fn named_dot(landmark: Landmark) -> Html {
