@@ -1,3 +1,4 @@
+import ./samples { at }
 import ./search
 
 // Returns the value of each attribute that has this name.
@@ -18,4 +19,12 @@ test "on easy 924332, D is more than four yards from the path's side too" {
 
   widths = attributes(surface(path), "stroke-width").filter_map(width => width.to_int())
   expect widths.max() is some(widest) and from_line - widest / 2 > 400
+}
+
+test "no apple or cherry is a disc of about the dot's size" {
+  tree = Landmark { kind: each(:apple, :cherry), at: at(0, 0) }
+  expect attributes(named_dot(tree), "r") == ["7"]
+
+  radii = attributes(pictures.landmark(tree.kind), "r").filter_map(radius => radius.to_float())
+  expect radii.filter(radius => 5.0 <= radius <= 9.0) == []
 }
