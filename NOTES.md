@@ -25,6 +25,8 @@ None.
 - No answer depends on whether a student extends a slanting path or fence past the garden's edge.
 - Distances run from a landmark's dot, or at right angles from the black line of anything straight.
 - The path is drawn 4 mm wide at most, on both sheets, with its name beside it.
+- Nothing in a landmark's picture passes for its dot, in colour or in grey. The apple and cherry
+  trees have fruit, which is pale, outlined and larger than the dot.
 - A circle gets just the 3 mm. So does a parallel, since it's ruled through two measured points.
 - Compasses never have to open more than 9 cm.
 - Each ruled line on the key has two points to lay the ruler on, and the compass point always stands

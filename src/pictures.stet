@@ -1,13 +1,13 @@
 // Little pictures, each drawn around (0, 0). A landmark's is about 13 mm across, and pale enough
-// for pencil to show on it.
+// for pencil to show on it. Nothing in it may pass for the dot that's drawn on top.
 import markup
 import ./garden { LandmarkKind }
 
 pub fn landmark(kind: LandmarkKind) -> Html {
   match kind {
-    :oak => canopy("#b9d39a", "#5f8443", fruit: "none")
-    :apple => canopy("#cfe3a6", "#6f9446", fruit: "#d9534a")
-    :cherry => canopy("#f8dbe3", "#c4798f", fruit: "#a63352")
+    :oak => "{canopy("#b9d39a", "#5f8443")}{oak_leaves}"
+    :apple => "{canopy("#cfe3a6", "#6f9446")}{crop(apple)}"
+    :cherry => "{canopy("#f8dbe3", "#c4798f")}{crop(cherries)}"
     :pine => """
       <g fill='#a9cdb8' stroke='#3f7559' stroke-width='3' stroke-linejoin='round'>
       <path d='M 0 -68 L 12 -44 34 -59 33 -33 59 -34 44 -12 68 0 44 12 59 34 33 33 34 59 12 44 0 68 -12 44 -34 59 -33 33 -59 34 -44 12 -68 0 -44 -12 -59 -34 -33 -33 -34 -59 -12 -44 Z'/>
@@ -38,13 +38,29 @@ pub fn landmark(kind: LandmarkKind) -> Html {
   }
 }
 
-fn canopy(leaves: Str, rim: Str, fruit: Str) -> Html {
+fn canopy(leaves: Str, rim: Str) -> Html {
   """
     <path d='M 0 -56 A 22 22 0 0 1 36 -43 A 22 22 0 0 1 55 -10 A 22 22 0 0 1 48 28 A 22 22 0 0 1 19 53 A 22 22 0 0 1 -19 53 A 22 22 0 0 1 -48 28 A 22 22 0 0 1 -55 -10 A 22 22 0 0 1 -36 -43 A 22 22 0 0 1 0 -56 Z' fill='{leaves}' stroke='{rim}' stroke-width='3'/>
-    <path d='M -36 -14 q 4 -16 20 -18 M 14 -34 q 16 2 20 18 M 32 20 q -8 16 -24 16 M -20 32 q -12 -4 -16 -16' fill='none' stroke='{rim}' stroke-width='2'/>
-    <g fill='{fruit}'><circle cx='-2' cy='-42' r='6'/><circle cx='42' cy='2' r='6'/><circle cx='-6' cy='44' r='6'/><circle cx='-44' cy='0' r='6'/></g>
     """
 }
+
+const oak_leaves: Html = """
+  <path d='M -36 -14 q 4 -16 20 -18 M 14 -34 q 16 2 20 18 M 32 20 q -8 16 -24 16 M -20 32 q -12 -4 -16 -16' fill='none' stroke='#5f8443' stroke-width='2'/>
+  """
+
+fn crop(fruit: Html) -> List<Html> {
+  [(-29, -17), (29, -17), (0, 33)].map(((x, y)) => "<g transform='translate({x} {y})'>{fruit}</g>")
+}
+
+// Fruit is large, pale and outlined, so that even a grey copy can't make a dot of it.
+const apple: Html = """
+  <path d='M 0 -8 Q 14 -15 14 0 Q 12 16 0 12 Q -12 16 -14 0 Q -14 -15 0 -8 Q 0 -15 5 -18 Q 0 -15 0 -8 Z' fill='#ffc2ae' stroke='#b8503f' stroke-width='2' stroke-linejoin='round'/>
+  """
+
+const cherries: Html = """
+  <path d='M -11 -2 Q -8 -12 3 -18 Q 4 -8 11 -2' fill='none' stroke='#6f9446' stroke-width='2'/>
+  <g fill='#ffbcc8' stroke='#b8506c' stroke-width='2'><circle cx='-11' cy='7' r='10'/><circle cx='11' cy='7' r='10'/></g>
+  """
 
 // A wire-haired terrier who faces west, about 32 mm long.
 pub const terrier: Html = """
