@@ -253,6 +253,26 @@ def check_sides(sheet):
     assert drawn_width(sheet, "path") <= 4, "the path is over 4 mm wide"
 
 
+def span(sheet, text):
+    """Returns where some words would start and end in a wide font, since fonts differ."""
+    width = 0.65 * float(text.get("font-size")) * len(text.text)
+    left = float(text.get("x")) - width * {None: 0, "middle": 0.5, "end": 1}[text.get("text-anchor")]
+    return left * sheet.unit, (left + width) * sheet.unit
+
+
+def check_spacing(sheet):
+    """No gap is made of spaces. Words that share a line are 10 mm apart, and inside the margins."""
+    for words in sheet.words:
+        assert words == " ".join(words.split()), f"spaces would be lost: {words}"
+
+    margin = sheet.corner.real
+    for one, other in itertools.combinations(sheet.root.findall("{*}text"), 2):
+        if one.get("y") == other.get("y"):
+            (left, gap_start), (gap_end, right) = sorted([span(sheet, one), span(sheet, other)])
+            assert gap_end - gap_start >= 10, f"{other.text} runs on from {one.text}"
+            assert margin <= left and right <= 210 - margin, f"in a margin: {one.text} {other.text}"
+
+
 def shapes(sheet, path):
     """Reads a path's outline as circles, (centre, radius), and lists of corners."""
     found = []
@@ -450,6 +470,7 @@ for level in LEVELS:
         assert sheet.words[-1] == key.words[-1] == f"Seed {seed}, {level}"
         check_contents(sheet, level)
         for each in [sheet, key]:
+            check_spacing(each)
             check_sides(each)
         check_key(key, sheet, solve(sheet))
         keys[seed] = key
