@@ -37,6 +37,8 @@ None.
 - Each clue by itself keeps from a quarter to three quarters of the ground where a spot could be.
   Together they keep no more than one spot's share of it, so the bone doesn't stand in a clearing.
 - Spots are lettered from west to east, without I and O, and are more than 15 mm apart.
+- On the map's last line, "Name" is at least 10 mm from the answer's blank, and both blanks are
+  inside the margins.
 - A seed is from 0 to 4,294,967,295. One that the program chooses is below a million.
 - The seed is on the student's map, as well as the key.
 - A file that's named is replaced without asking. If `--key` names the file that the map is saved or

@@ -96,7 +96,8 @@ pub fn map(plan: Garden, spots: [Spot], clues: [Clue], edition: Str) -> Text {
       {sentences}
       {line("Measure from the black dot on a tree or other landmark, and at right angles from the black line", y - 10, 32)}
       {line("of anything straight. Leave your construction arcs showing.", y + 32, 32)}
-      {line("The bone is at  ________          Name  ______________________________", y + 125, 40)}
+      {line("The bone is at ________", y + 125, 40)}
+      <text x='{right_margin}' y='{y + 125}' font-size='40' text-anchor='end'>Name ______________________________</text>
       """,
     edition,
   }.svg()
