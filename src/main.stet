@@ -2,7 +2,10 @@
 import cli
 import io
 import random
+import ./clues { Clue }
+import ./garden { Garden }
 import ./key
+import ./puzzle { Spot }
 import ./search { Level }
 import ./seeds
 import ./sheet
@@ -20,6 +23,13 @@ Options is cli.Cli {
 }
 
 fn main() -> u8 {
+  // So that run's claims cover every sheet, and no seed is filled in on the way there.
+  claim never uses sheet.map except [run]
+  claim never uses key.key except [run]
+  claim before run(used) {
+    any cli.read<Options>(_, _, _, _, _) returned given { used.seed == given.seed }
+  }
+
   options = cli.read<Options>("bone") catch e { return cli.report(e) }
   run(options) catch e {
     return match e {
@@ -38,6 +48,18 @@ type SameFile {}
 fn run(options: Options) {
   // Only a seed that's chosen there keeps the middle of the garden from being a good guess.
   claim if options.seed is none { seeds.choose called }
+
+  // Both sheets are drawn from that choice. Picking among several would spoil the odds too.
+  claim seeds.choose.calls.size <= 1
+  claim before sheet.map(plan, spots, clues, edition) {
+    if options.seed is none { was_chosen(options.level, plan, spots, clues, edition) }
+  }
+
+  claim before key.key(puzzle, edition) {
+    if options.seed is none {
+      was_chosen(options.level, puzzle.plan, puzzle.spots, puzzle.clues, edition)
+    }
+  }
 
   (seed, puzzle) = if options.seed is some(given) {
     (given, search.make_puzzle(given, options.level))
@@ -60,6 +82,17 @@ fn run(options: Options) {
   if was_shared or options.sheets_share_a_file() { fail SameFile {} }
 
   io.save_or_print(key_file.path(), add => add(key.key(puzzle, edition)))
+}
+
+// A sheet of these has the puzzle that was chosen for this level, and names its seed.
+spec fn was_chosen(level: Level, plan: Garden, spots: [Spot], clues: [Clue], edition: Str) -> Bool {
+  any seeds.choose(_, asked) returned (seed, puzzle) {
+    asked == level
+      and plan == puzzle.plan
+      and spots == puzzle.spots
+      and clues == puzzle.clues
+      and edition == "Seed {seed}, {level.name}"
+  }
 }
 
 fn Options.sheets_share_a_file(self) -> Bool {
