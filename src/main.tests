@@ -1,5 +1,8 @@
 // These tests run the real main on a simulated machine.
+import clock { FakeRandom }
 import server/scenarios { CommandResult, read_file, run_command }
+import ./guesses { Solved, good_guesses }
+import ./samples { at }
 
 fn with_tool(scene: fn()) { scenarios.run(main, autostart: false, scene) }
 
@@ -77,5 +80,70 @@ test "a key marks a map that was printed before the pictures changed" with scena
   with_tool(() => {
     expect run_command("{options} -o map.svg --key key.svg") == CommandResult {}
     expect read_file("key.svg") is some(saved) and saved.contains(">Key: the bone is at {letter}<")
+  })
+}
+
+fn saved_sheets() -> (Text, Text) {
+  (
+    read_file("map.svg") else panic("there's no map"),
+    read_file("key.svg") else panic("there's no key"),
+  )
+}
+
+fn between(text: Str, start: Str, end: Str) -> Text {
+  (text.cut_text(start).1 else panic("the sheet lacks a part")).cut_text(end).0
+}
+
+// Takes the spots from the map, and the answer from the key.
+fn read_sheets(map: Str, its_key: Str) -> Solved {
+  spots = map.split_text("class='spot'").list()[1..].map(cross => {
+    [x, y] = between(cross, "translate(", ")").words().filter_map(word => word.to_int())
+      else panic("a cross has two coordinates")
+    Spot { letter: Char(between(cross, "aria-hidden='true'>", "<")[0]), at: at(x, y) }
+  })
+
+  answer = spots.first_where(spot => its_key.contains(">Key: the bone is at {spot.letter}<"))
+  Solved { spots, answer: answer else panic("the key names no spot") }
+}
+
+shared type RunCounter { count: u64 = 0 }
+shared port Runs = RunCounter { next }
+
+fn RunCounter.next(edit self) -> u64 {
+  @count += 1
+  @count
+}
+
+// The first command always gets the same random numbers, and so on, so a test can't fail by chance.
+fn with_fixed_luck(scene: fn()) {
+  with Runs = RunCounter {} {
+    scenarios.run(
+      () => with Random = FakeRandom { seed: Runs.next() } { main() },
+      autostart: false,
+      scene,
+    )
+  }
+}
+
+test "on the sheets that are saved without a seed, no guess is a good one" with scenarios {
+  set_time_limit(300s)
+  with_fixed_luck(() => {
+    maps = List.filled_by(800, _ => {
+      expect run_command("--level medium -o map.svg --key key.svg") == CommandResult {}
+      (map, its_key) = saved_sheets()
+      read_sheets(map, its_key)
+    })
+
+    expect good_guesses(maps) == []
+  })
+}
+
+test "both saved sheets are those of the seed in the map's corner" with scenarios {
+  command = "--level {each(Level.all).name} -o map.svg --key key.svg"
+  with_tool(() => {
+    expect run_command(command) == CommandResult {}
+    first = saved_sheets()
+    expect run_command("{command} --seed {between(first.0, ">Seed ", ",")}") == CommandResult {}
+    expect saved_sheets() == first
   })
 }
