@@ -26,7 +26,6 @@ proof fn one_slip(clue: Clue, point: Point, slipped: Point, error: Int) {
   decided_by_sides(clue, slipped)
 }
 
-// No picture spreads further from its black line than a pencil error.
 proof fn sides_are_within_the_margin(clue: Clue, point: Point) {
   require boundaries(clue).all(boundary => boundary.is_clear_of(point))
   claim is_alike_from_the_side(clue, point)
@@ -34,6 +33,8 @@ proof fn sides_are_within_the_margin(clue: Clue, point: Point) {
   if clue is :beside(_, _, straight) {
     beyond_the_margin(boundaries(clue)[0], straight.normal.length, point)
     beyond_the_margin(boundaries(clue)[1], straight.normal.length, point)
+
+    // The margin covers a side only because no picture spreads further than a pencil error.
     prove straight.kind.spread <= pencil_error
   }
 }
