@@ -23,7 +23,10 @@ Options is cli.Cli {
 }
 
 fn main() -> u8 {
-  // So that run's claims cover every sheet, and no seed is filled in on the way there.
+  // Picking among several chosen seeds could spoil the odds.
+  claim seeds.choose.calls.size <= 1
+
+  // The claims on `run` cover every sheet, and no seed is filled in on the way there.
   claim never uses sheet.map except [run]
   claim never uses key.key except [run]
   claim before run(used) {
@@ -49,8 +52,7 @@ fn run(options: Options) {
   // Only a seed that's chosen there keeps the middle of the garden from being a good guess.
   claim if options.seed is none { seeds.choose called }
 
-  // Both sheets are drawn from that choice. Picking among several would spoil the odds too.
-  claim seeds.choose.calls.size <= 1
+  // Both sheets are drawn from that choice.
   claim before sheet.map(plan, spots, clues, edition) {
     if options.seed is none { was_chosen(options.level, plan, spots, clues, edition) }
   }
