@@ -15,7 +15,8 @@ None.
    the sheets that it really writes.
 7. The same seed and level always give the same map, so a key that's made today marks a map that was
    printed earlier. "The same map" means the same garden, dots, black lines, spots, letters, clues
-   and answer. Pictures may change. Old seeds keep their maps, though made-up ones favour the middle.
+   and answer. Pictures may change. Old seeds keep their maps, though made-up ones favour the
+   middle.
 8. A clue that gives yards from the path says the same of every spot, whether it's measured from the
    path's side or its black line.
 

@@ -256,7 +256,8 @@ def check_sides(sheet):
 def span(sheet, text):
     """Returns where some words would start and end in a wide font, since fonts differ."""
     width = 0.65 * float(text.get("font-size")) * len(text.text)
-    left = float(text.get("x")) - width * {None: 0, "middle": 0.5, "end": 1}[text.get("text-anchor")]
+    anchor = {None: 0, "middle": 0.5, "end": 1}[text.get("text-anchor")]
+    left = float(text.get("x")) - anchor * width
     return left * sheet.unit, (left + width) * sheet.unit
 
 
