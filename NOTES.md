@@ -1,7 +1,10 @@
 # Notes
 
 ## Open questions
-None.
+- Is a class list that isn't UTF-8 one that "can't be read"? It's taken to break the list's rules,
+  so the program exits with 2 and gives the line.
+- What are a name's 40 "characters"? They're counted as a reader would count them, so a letter and
+  its accent are one, however they were typed.
 
 ## Rules that must always hold
 1. Exactly one marked spot fits all the clues, and it's the one that the key names.
@@ -12,13 +15,22 @@ None.
 5. The key's lines are the clues' boundaries, and it shades just the ground that fits every clue.
 6. The student's map doesn't give the answer away. When the program picks the seed, no letter and no
    guess such as "the spot nearest the middle" wins more than twice as often as a blind guess, on
-   the sheets that it really writes.
+   the sheets that it really writes. In a class's set, that holds at every place in the list, even
+   if the set's seed is made up. The file of maps holds no answer, and not the set's seed.
 7. The same seed and level always give the same map, so a key that's made today marks a map that was
    printed earlier. "The same map" means the same garden, dots, black lines, spots, letters, clues
    and answer. Pictures may change. Old seeds keep their maps, though made-up ones favour the
    middle.
 8. A clue that gives yards from the path says the same of every spot, whether it's measured from the
    path's side or its black line.
+9. The letter beside a student's name, on the answer list and on their key, is the one spot that
+   fits the clues on that student's map.
+10. Students one or two places apart never have the same answer, whatever their levels. No two
+    students in a set have the same seed.
+11. A set that's made again from its seed marks the maps that were handed out. A student's map
+    depends only on the set's seed and the levels down to their place, and its own seed and level
+    make it again.
+12. No output replaces the class list, and a run whose list is refused writes nothing.
 
 ## Other rules
 - The garden is 17 by 13 yards, with north at the top. It has three trees, two other landmarks, and
@@ -39,9 +51,18 @@ None.
   Together they keep no more than one spot's share of it, so the bone doesn't stand in a clearing.
 - Spots are lettered from west to east, without I and O, and are more than 15 mm apart.
 - On the map's last line, "Name" is at least 10 mm from the answer's blank, and both blanks are
-  inside the margins.
-- A seed is from 0 to 4,294,967,295. One that the program chooses is below a million.
+  inside the margins. In a set, the student's name takes the place of its blank, and keeps to the
+  same rule. It's whole and as typed, so a long one is set smaller.
+- A student's key looks just like that map's own key, with the name clear of everything else.
+- The answer list has 35 students to a page, and each page has the set's seed.
+- A seed, or a set's seed, is from 0 to 4,294,967,295. One that the program chooses is below a
+  million. No map in a set has the set's seed as its own.
+- A name may hold invisible joiners and direction marks, since some scripts need them. A tab inside
+  a name is a control character, and a colon needs a level after it.
+- A list's bad line is reported ahead of its having too many students. Blank lines count toward a
+  line's number, but not toward a student's place.
 - The seed is on the student's map, as well as the key.
 - A file that's named is replaced without asking. If `--key` names the file that the map is saved or
   printed to, it gets just the map, and the program exits with 2.
 - The map is saved first. If the key then can't be, the new map stays, and so does any older key.
+  A set's two files are treated in the same way.
