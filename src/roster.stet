@@ -1,0 +1,57 @@
+// Reads a class list, which has a line such as "Lee, Ann: hard" for each student, in seating order.
+import unicode
+import ./search { Level }
+
+const max_students = 200
+const max_name_characters = 40
+
+pub data Student { name: Text, level: Level }
+
+pub table Problem | message: LogLine {
+  not_utf8        | "it isn't UTF-8 text"
+  name_length     | "a name has 1 to 40 characters"
+  control         | "a name can't hold a tab or another control character"
+  unknown_level   | "a colon has to be followed by just easy, medium or hard"
+}
+
+pub type BadList = line(number: Int, problem: Problem) | count(students: Int)
+
+pub BadList is Shown {
+  fn text(self) -> LogLine {
+    match self {
+      :line(number, problem) => "line {number}: {problem.message}"
+      :count(students) => "a list has 1 to {max_students} students, and this has {students}"
+    }
+  }
+}
+
+const padding = ascii_set(" \t")
+
+// A student whose line has no level gets `usual`.
+pub fn parse(list: [u8], usual: Level) -> List<Student> {
+  claim if succeeds { 1 <= result.size <= 200 }
+
+  var students = List<Student>(), number = 0
+  for ended in (list.strip_prefix("\u{feff}") else list).split('\n') {
+    number += 1
+    line = (ended.strip_suffix("\r") else ended).trim_chars(padding)
+    if line.is_empty() { continue }
+    student = parse_line(line, usual) catch problem { fail BadList.line(number, problem) }
+    students.push(student)
+  }
+
+  if students.is_empty() or students.size > max_students { fail BadList.count(students.size) }
+  students
+}
+
+fn parse_line(line: [u8], usual: Level) -> Student {
+  text = line.utf8() else fail Problem.not_utf8
+  (padded, after_colon) = text.cut(':')
+  name = padded.trim_chars(padding)
+  if name.char_list().any(c => unicode.category(c) is :control) { fail Problem.control }
+  if not (1 <= unicode.grapheme_count(name) <= max_name_characters) { fail Problem.name_length }
+
+  word = after_colon else return Student { name, level: usual }
+  level = Level.from_name(word.trim_chars(padding).lower_ascii()) else fail Problem.unknown_level
+  Student { name, level }
+}

@@ -1,0 +1,68 @@
+fn student(name: Str, level: Level) -> Student { Student { name, level } }
+
+test "students keep their order, and may share a name" {
+  expect parse("Lee, Ann: Hard\nBen\nCara: easy\nBen\n", :medium) == [
+    student("Lee, Ann", :hard),
+    student("Ben", :medium),
+    student("Cara", :easy),
+    student("Ben", :medium),
+  ]
+}
+
+test "a byte-order mark, Windows line endings, blank lines and padding are ignored" {
+  list = "\u{feff} Zoë O'Neill \r\n\r\n \t\n<b>Tom</b> & \"Jo\"\t:\tMEDIUM \r\nMary  Ann:hard"
+  expect parse(list, :easy) == [
+    student("Zoë O'Neill", :easy),
+    student("<b>Tom</b> & \"Jo\"", :medium),
+    student("Mary  Ann", :hard),
+  ]
+}
+
+test "a name has up to 40 characters, however many bytes they take" {
+  character = each("W", "é", "e\u{301}", "王", "🐕")
+  expect parse(character.repeat(40), :easy) == [student(character.repeat(40), :easy)]
+  expect parse(character.repeat(41), :easy) fails BadList.line(1, :name_length)
+}
+
+test "a name may hold the invisible joiners that its script needs" {
+  expect parse("علی\u{200c}رضا", :easy) == [student("علی\u{200c}رضا", :easy)]
+}
+
+test "the first bad line is given by its number in the file" {
+  (line, problem) = each(
+    ("Ben: hrad", Problem.unknown_level),
+    ("Ben:", Problem.unknown_level),
+    ("Ben: easy: hard", Problem.unknown_level),
+    ("Ben:Lee: hard", Problem.unknown_level),
+    (" : hard", Problem.name_length),
+    ("Ben\thard", Problem.control),
+    ("Ben\rCara", Problem.control),
+    ("\u{c}", Problem.control),
+    ("Ben\u{0}", Problem.control),
+    ("Ben\u{7f}", Problem.control),
+    ("Ben\u{85}", Problem.control),
+  )
+  expect parse("Ann\r\n\r\n{line}\r\nCara: ?\r\n", :easy) fails BadList.line(3, problem)
+}
+
+test "a line that isn't UTF-8 is bad, but an earlier bad line comes first" {
+  latin_1: List<u8> = ['Z', 'o', 0xeb]
+  expect parse(concat(["Ann\n", latin_1]), :easy) fails BadList.line(2, :not_utf8)
+  expect parse(concat(["Ann:\n", latin_1]), :easy) fails BadList.line(1, :unknown_level)
+}
+
+test "a list has 1 to 200 students" {
+  expect parse(each("", "\u{feff}", " \r\n\t\n"), :easy) fails BadList.count(0)
+  expect parse("Ann", :easy).size == 1
+  expect parse("Ann\n\n".repeat(200), :easy).size == 200
+  expect parse("Ann\n".repeat(201), :easy) fails BadList.count(201)
+  expect parse("{"Ann\n".repeat(201)}Ben:", :easy) fails BadList.line(202, :unknown_level)
+}
+
+test "any bytes are either refused, or give names that keep the rules" (list: List<u8>) {
+  students = parse(list, :easy) catch _ { return }
+  for each_one in students {
+    expect list.contains(each_one.name) and each_one.name != ""
+    expect each_one.name.bytes.all(byte => byte >= ' ' and byte != ':')
+  }
+}
