@@ -2,8 +2,10 @@
 // printed no longer give their keys, so mend the code and leave these values as they are.
 import codec
 import sha256
+import ./dealing
 import ./geometry { Point }
 import ./puzzle { Puzzle }
+import ./roster { Student }
 import ./search { Level, make_puzzle }
 
 // Returns all that a sheet takes from its puzzle.
@@ -103,4 +105,20 @@ test "two hundred seeds keep their puzzles on each level" {
   expect fingerprint(:easy) == "7918d29ee0457015"
   expect fingerprint(:medium) == "7f77418931762fd7"
   expect fingerprint(:hard) == "52a27f26b41f9108"
+}
+
+// Returns each student's seed and answer.
+fn dealt(set_seed: u32, levels: [Level]) -> Text {
+  handouts = dealing.deal(set_seed, levels.map(level => Student { name: "Ann", level }))
+  handouts.map(handout => "{handout.seed} {handout.puzzle.answer().letter}").join(", ")
+}
+
+test "a set's seed keeps its maps" {
+  expect dealt(2027, [:hard, :medium, :easy, :medium]) == "525749 F, 73869 K, 109679 A, 111058 F"
+}
+
+test "a full class's set keeps its maps, on every level" {
+  set_time_limit(120s)
+  levels = List.filled_by(200, i => Level.all[i % 3])
+  expect codec.hex(sha256.sha256(dealt(4_294_967_295, levels))[..8]) == "7d7abfbab16803c1"
 }

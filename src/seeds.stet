@@ -10,7 +10,7 @@ import ./puzzle { Puzzle }
 import ./search { Level }
 
 // A seed that's chosen for the user is short enough to copy from the sheet.
-const fresh_seeds = 1_000_000
+pub const fresh_seeds = 1_000_000
 
 // Returns a seed and its puzzle. On average, that takes one or two tries.
 pub fn choose(edit rng: Rng, level: Level) -> (u32, Puzzle) {
@@ -26,6 +26,7 @@ pub fn choose(edit rng: Rng, level: Level) -> (u32, Puzzle) {
 
 // For a bone at the spot nearest the middle, the next nearest, and so on. All the rest are kept.
 // Each is how often an outer spot wins over how often that one does, in seeds 0 to 19,999.
+// A class's set is made again by these numbers too, so they can't change.
 table percent_kept(level: Level) -> List<Int> {
   :easy   => [55, 70, 75, 85, 90]
   :medium => [20, 25, 35, 45, 60, 65, 75, 85, 90]
