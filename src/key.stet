@@ -16,7 +16,16 @@ const colours: List<Text> = ["#1565b0", "#c62f45", "#12805c", "#7b45a8", "#a85f0
 
 const ruled_out_colour = "#7d7871"
 
-pub fn key(puzzle: Puzzle, edition: Str) -> Text {
+// Below the last of five clues' working, and above the seed.
+const name_y = sheet.words_top + 515
+
+// Whose key it is, in a class's set. Places start at 1.
+pub data Owner { place: Int, name: Text }
+
+pub fn key(puzzle: Puzzle, edition: Str, owner: Owner? = none) -> Text {
+  // A set's keys share one document, where a repeated id would give them all the first's shading.
+  first_id = 10 * (owner?.place else 0)
+  name: Html = if owner is some(student) { sheet.name_line(student.name, name_y) } else { "" }
   answer = puzzle.answer()
   crosses = puzzle.spots.map(
     spot => scenery.spot(spot, if spot == answer { ink } else { ruled_out_colour })
@@ -30,29 +39,31 @@ pub fn key(puzzle: Puzzle, edition: Str) -> Text {
     ],
     drawing: """
       {scenery.background(puzzle.plan)}
-      {shading.shade(puzzle.clues, "#ffd23f")}
+      {shading.shade(puzzle.clues, "#ffd23f", first_id)}
       {drawn_marks(puzzle.clues)}
-      {drawn_clues(puzzle.clues)}
+      {drawn_clues(puzzle.clues, first_id)}
       {scenery.foreground(puzzle.plan)}
       {crosses}
       <circle class='answer' cx='{answer.at.x}' cy='{answer.at.y}' r='19' fill='none' stroke='{ink}' stroke-width='4'/>
       {badges(puzzle)}
       """,
-    words: workings(puzzle),
+    words: "{workings(puzzle)}{name}",
     edition,
   }.svg()
 }
 
-fn drawn_clues(clues: [Clue]) -> Html {
+fn drawn_clues(clues: [Clue], id: Int) -> Html {
   drawn = List<Html>.filled_by(clues.size, i => {
     strokes = curves(clues[i]).map(curve => pen.stroke(curve.outline(), colours[i], 5))
     "<g class='boundary'>{strokes}</g>\n"
   })
 
-  """
-    <clipPath id='garden'><rect width='{garden.width}' height='{garden.height}'/></clipPath>
-    <g clip-path='url(#garden)'>{drawn}</g>
-    """
+  lawn: Html = "<rect width='{garden.width}' height='{garden.height}'/>"
+  if id == 0 {
+    "<clipPath id='garden'>{lawn}</clipPath>\n<g clip-path='url(#garden)'>{drawn}</g>"
+  } else {
+    "<clipPath id='garden{id}'>{lawn}</clipPath>\n<g clip-path='url(#garden{id})'>{drawn}</g>"
+  }
 }
 
 fn drawn_marks(clues: [Clue]) -> List<Html> {

@@ -8,14 +8,15 @@ import ./pen { Vector, garden_corners }
 // A convex polygon.
 type Cell = List<Vector>
 
-// The whole garden is painted, through one stencil for each clue. So the edges are true arcs.
-pub fn shade(clues: [Clue], colour: Str) -> Html {
+// The whole garden is painted, through one stencil for each clue. So the edges are true arcs. The
+// stencils are numbered from `first_id`.
+pub fn shade(clues: [Clue], colour: Str, first_id: Int) -> Html {
   var shaded: Html =
     "<path class='shade' d='{outline(garden_corners)}' fill='{colour}' fill-opacity='0.55'/>"
   for i, clue in clues {
     shaded = """
-      <clipPath id='clue{i}'><path d='{stencil(clue)}' clip-rule='evenodd'/></clipPath>
-      <g clip-path='url(#clue{i})'>{shaded}</g>
+      <clipPath id='clue{first_id + i}'><path d='{stencil(clue)}' clip-rule='evenodd'/></clipPath>
+      <g clip-path='url(#clue{first_id + i})'>{shaded}</g>
       """
   }
 

@@ -3,6 +3,7 @@ import markup
 import ./clues { Clue }
 import ./garden { Garden }
 import ./geometry { millimetre, yard }
+import ./lettering
 import ./pen { ink }
 import ./pictures
 import ./puzzle { Spot }
@@ -79,12 +80,18 @@ fn scale_bar() -> Html {
     """
 }
 
-// Returns the student's map. It isn't told which spot is the answer.
-pub fn map(plan: Garden, spots: [Spot], clues: [Clue], edition: Str) -> Text {
+// Returns the student's map. It isn't told which spot is the answer. With no name, it has a blank.
+pub fn map(plan: Garden, spots: [Spot], clues: [Clue], edition: Str, name: Str? = none) -> Text {
   crosses = spots.map(spot => scenery.spot(spot, "#8c2f1b"))
   sentences =
     List.filled_by(clues.size, i => clue_line(i, clues[i], y: words_top + 70 * i, colour: ink))
   y = page_height - 300
+  name_or_blank: Html = if name is some(given) {
+    name_line(given, y + 125)
+  } else {
+    "<text x='{right_margin}' y='{y + 125}' font-size='40' text-anchor='end'>Name ______________________________</text>"
+  }
+
   Page {
     title: "Where the Bone Is Buried",
     introduction: [
@@ -97,10 +104,23 @@ pub fn map(plan: Garden, spots: [Spot], clues: [Clue], edition: Str) -> Text {
       {line("Measure from the black dot on a tree or other landmark, and at right angles from the black line", y - 10, 32)}
       {line("of anything straight. Leave your construction arcs showing.", y + 32, 32)}
       {line("The bone is at ________", y + 125, 40)}
-      <text x='{right_margin}' y='{y + 125}' font-size='40' text-anchor='end'>Name ______________________________</text>
+      {name_or_blank}
       """,
     edition,
   }.svg()
+}
+
+// In a wide font, the answer's blank ends 60 mm from the left margin.
+const name_room = 100 * millimetre
+
+// Returns a name that ends at the right margin. A long one is set smaller, and then narrower. The
+// browser fits it to `textLength`, so no font or character can take it out of its room.
+pub fn name_line(name: Str, y: Int) -> Html {
+  words = "Name: {name}"
+  width = lettering.width(words)
+  size = (100 * name_room / width).clamp(28, 40)
+  length = min(width * size / 100, name_room)
+  "<text class='student' x='{right_margin - length}' y='{y}' font-size='{size}' textLength='{length}' lengthAdjust='spacingAndGlyphs' style='white-space: pre'>{words}</text>"
 }
 
 pub fn clue_line(index: Int, clue: Clue, y: Int, colour: Str) -> Html {

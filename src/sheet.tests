@@ -8,3 +8,29 @@ test "the name doesn't run on from the answer's blank" {
   // Inside one text, SVG prints any run of spaces as a single one.
   expect rest.contains("Name ") and not rest.cut('<').0.contains("Name")
 }
+
+test "a name takes the place of its blank, as typed, and nothing else changes" {
+  puzzle = search.make_puzzle(7, :easy)
+  usual = map(puzzle.plan, puzzle.spots, puzzle.clues, "Seed 7, easy").lines()
+  named = map(puzzle.plan, puzzle.spots, puzzle.clues, "Seed 7, easy", "<b>Tom</b>  & Jo").lines()
+  expect usual.size == named.size
+  for i, row in named {
+    if usual[i].contains(">Name _") {
+      expect row.ends_with(">Name: &lt;b&gt;Tom&lt;/b&gt;  &amp; Jo</text>")
+    } else {
+      expect row == usual[i]
+    }
+  }
+}
+
+fn attribute(element: Str, name: Str) -> Int {
+  (_, some(rest)) = element.cut_text(" {name}='") else panic("the attribute is missing")
+  rest.cut('\'').0.to_int() else panic("the attribute isn't a number")
+}
+
+test "any name ends at the margin, and starts 10 mm after the answer's blank" (name: Text) {
+  element = name_line(each(name, "I", "W".repeat(40), "王".repeat(40), "\u{200b}"), 0).xml()
+  expect attribute(element, "x") >= 900
+  expect attribute(element, "x") + attribute(element, "textLength") == 1900
+  expect attribute(element, "font-size") >= 28
+}
