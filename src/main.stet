@@ -70,7 +70,7 @@ fn run(options: Options) {
     seeds.choose(edit rng, options.level)
   }
 
-  edition = "Seed {seed}, {options.level.name}"
+  edition = sheet.edition_of(seed, options.level)
 
   // Saving the map puts a new file in the old one's place, and standard output stays with the old.
   was_shared = options.sheets_share_a_file()

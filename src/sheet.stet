@@ -8,6 +8,7 @@ import ./pen { ink }
 import ./pictures
 import ./puzzle { Spot }
 import ./scenery
+import ./search { Level }
 
 // As wide as A4 and as tall as US Letter, so that it fits on either without being scaled.
 const page_width = 210 * millimetre
@@ -55,6 +56,9 @@ pub fn Page.svg(self) -> Text {
 
     """
 }
+
+// Returns the words in a sheet's corner.
+pub fn edition_of(seed: u32, level: Level) -> Text { "Seed {seed}, {level.name}" }
 
 pub fn line(words: Str, y: Int, size: Int) -> Html {
   "<text x='{left_margin}' y='{y}' font-size='{size}'>{words}</text>\n"
