@@ -1,41 +1,54 @@
-// The command, which makes one puzzle and prints or saves its sheets.
+// The command, which makes one puzzle or a class's set, and prints or saves the sheets.
 import cli
 import io
 import random
+import ./booklets
 import ./clues { Clue }
+import ./dealing
 import ./garden { Garden }
 import ./key
 import ./puzzle { Spot }
+import ./roster
 import ./search { Level }
 import ./seeds
 import ./sheet
 
-// Makes a ruler-and-compass treasure map and its key, as SVG.
+// Makes a ruler-and-compass treasure map and its key as SVG, or a whole class's as HTML.
 data Options {
   out: cli.File?,          // where to save the student's map, in place of printing it
   key: cli.File?,          // where to save the teacher's key
   level: Level = :medium,  // 3, 4 or 5 clues
-  seed: u32?,              // which map to make, or else one at random
+  seed: u32?,              // which map or set to make, or else one at random
+  class: cli.File?,        // make a map for each line of this list, such as "Lee, Ann: hard"
 }
 
 Options is cli.Cli {
-  out as "-o --out MAP", level as "--level", seed as "--seed N"
+  out as "-o --out MAP", level as "--level", seed as "--seed N", class as "--class LIST"
 }
 
 fn main() -> u8 {
   // Picking among several chosen seeds could spoil the odds.
-  claim seeds.choose.calls.size <= 1
+  claim if run_class never called { seeds.choose.calls.size <= 1 }
+  claim before run_class(used, _) {
+    any cli.read<Options>(_, _, _, _, _) returned given {
+      given.class is not none and used.seed == given.seed and used.level == given.level
+    }
+  }
 
-  // The claims on `run` cover every sheet, and no seed is filled in on the way there.
-  claim never uses sheet.map except [run]
-  claim never uses key.key except [run]
+  // The claims on `run` cover every other sheet, and no seed is filled in on the way there.
+  claim never uses sheet.map except [run, run_class]
+  claim never uses key.key except [run, run_class]
   claim before run(used) {
     any cli.read<Options>(_, _, _, _, _) returned given { used.seed == given.seed }
   }
 
   options = cli.read<Options>("bone") catch e { return cli.report(e) }
-  run(options) catch e {
+  {
+    if options.class is some(list) { run_class(options, list.path()) } else { run(options) }
+  } catch e {
     return match e {
+      NoKey(_) => cli.report(cli.invalid("bone", "--class needs --key"))
+      RefusedList(refused) => io.report(2, "bone: {refused.list}: {refused.reason}")
       SameFile(_) if options.out is none =>
         cli.report(cli.invalid("bone", "--key names the file that the map is printed to"))
       SameFile(_) => cli.report(cli.invalid("bone", "--out and --key name the same file"))
@@ -47,6 +60,8 @@ fn main() -> u8 {
 }
 
 type SameFile {}
+type NoKey {}
+type RefusedList { list: Path, reason: LogLine }
 
 fn run(options: Options) {
   // Only a seed that's chosen there keeps the middle of the garden from being a good guess.
@@ -71,19 +86,38 @@ fn run(options: Options) {
   }
 
   edition = sheet.edition_of(seed, options.level)
+  map = sheet.map(puzzle.plan, puzzle.spots, puzzle.clues, edition)
+  options.save(map, () => key.key(puzzle, edition))
+}
 
+fn run_class(options: Options, list: Path) {
+  key_file = options.key else fail NoKey {}
+  contents = io.read(list)
+  if io.is_same_file(list, options.map_file()) or io.is_same_file(list, key_file.path()) {
+    fail RefusedList { list, reason: "an output would replace this list" }
+  }
+
+  students = roster.parse(contents, options.level) catch e {
+    fail RefusedList { list, reason: "{e}" }
+  }
+
+  set_seed = options.seed else u32(Random.below(seeds.fresh_seeds))
+  handouts = dealing.deal(set_seed, students)
+  options.save(booklets.maps(handouts), () => booklets.keys(set_seed, handouts))
+}
+
+fn Options.save(self, map: Str, draw_key: fn() -> Text) {
   // Saving the map puts a new file in the old one's place, and standard output stays with the old.
-  was_shared = options.sheets_share_a_file()
+  was_shared = @sheets_share_a_file()
 
   // The map goes first. Two names for a new file can only be told once it exists, and by then it
   // should hold the sheet that's safe to hand out.
-  map = sheet.map(puzzle.plan, puzzle.spots, puzzle.clues, edition)
-  io.save_or_print(options.out?.path(), add => add(map))
+  io.save_or_print(@out?.path(), add => add(map))
 
-  key_file = options.key else return
-  if was_shared or options.sheets_share_a_file() { fail SameFile {} }
+  key_file = @key else return
+  if was_shared or @sheets_share_a_file() { fail SameFile {} }
 
-  io.save_or_print(key_file.path(), add => add(key.key(puzzle, edition)))
+  io.save_or_print(key_file.path(), add => add(draw_key()))
 }
 
 // A sheet of these has the puzzle that was chosen for this level, and names its seed.
@@ -99,6 +133,7 @@ spec fn was_chosen(level: Level, plan: Garden, spots: [Spot], clues: [Clue], edi
 
 fn Options.sheets_share_a_file(self) -> Bool {
   key_file = @key else return false
-  map_file: Path = @out?.path() else "/dev/stdout"
-  io.is_same_file(map_file, key_file.path())
+  io.is_same_file(@map_file(), key_file.path())
 }
+
+fn Options.map_file(self) -> Path { @out?.path() else "/dev/stdout" }

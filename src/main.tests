@@ -1,6 +1,6 @@
 // These tests run the real main on a simulated machine.
 import clock { FakeRandom }
-import server/scenarios { CommandResult, read_file, run_command }
+import server/scenarios { CommandResult, read_file, run_command, write_file }
 import ./guesses { Solved, good_guesses }
 import ./samples { at }
 
@@ -145,5 +145,118 @@ test "both saved sheets are those of the seed in the map's corner" with scenario
     first = saved_sheets()
     expect run_command("{command} --seed {between(first.0, ">Seed ", ",")}") == CommandResult {}
     expect saved_sheets() == first
+  })
+}
+
+const class_command = "--class class.txt -o maps.html --key keys.html"
+
+fn saved_set() -> (Text, Text) {
+  (
+    read_file("maps.html") else panic("there are no maps"),
+    read_file("keys.html") else panic("there are no keys"),
+  )
+}
+
+fn numbered_students(count: Size) -> Text {
+  List.filled_by(count, i => "Student {i + 1}\n").join("")
+}
+
+// Returns what follows each `start`, up to the next tag.
+fn texts_after(file: Str, start: Str) -> List<Text> {
+  file.split_text(start).list()[1..].map(rest => copy rest.cut('<').0)
+}
+
+test "a class's maps are printed or saved, and its keys are saved" with scenarios {
+  with_tool(() => {
+    write_file("class.txt", "Lee, Ann: Hard\nBen\nCara: easy\nBen\n")
+    expect run_command("{class_command} --seed 2027") == CommandResult {}
+    (maps, keys) = saved_set()
+    for file in [maps, keys] {
+      expect texts_after(file, ">Name: ") == ["Lee, Ann", "Ben", "Cara", "Ben"]
+      expect texts_after(file, ">Seed ")
+        == ["525749, hard", "73869, medium", "109679, easy", "111058, medium"]
+    }
+
+    expect texts_after(keys, "<title>Key: the bone is at ") == ["F", "K", "A", "F"]
+    expect run_command("--class class.txt --seed 2027 --key other.html")
+      == CommandResult { stdout: maps }
+    expect read_file("other.html") == keys
+  })
+}
+
+test "a set is made again from the seed that was picked for it" with scenarios {
+  with_fixed_luck(() => {
+    write_file(
+      "class.txt",
+      "\u{feff} Zoë O'Neill \r\n\r\n<b>Tom</b> & \"Jo\"\t:\tMEDIUM \r\n{"W".repeat(40)}\r\n{"é".repeat(40)}: hard",
+    )
+    command = "{class_command} --level easy"
+    expect run_command(command) == CommandResult {}
+    first = saved_set()
+    expect texts_after(first.0, ">Seed ").map(edition => copy edition.cut(' ').1 else "")
+      == ["easy", "medium", "easy", "hard"]
+
+    set_seed = between(first.1, "Set's seed: ", "<")
+    expect set_seed.to_int() is some(number) and number < 1_000_000
+    expect run_command(command) == CommandResult {} and saved_set() != first
+    expect run_command("{command} --seed {set_seed}") == CommandResult {} and saved_set() == first
+  })
+}
+
+test "a list may have 200 students" with scenarios {
+  set_time_limit(120s)
+  with_tool(() => {
+    write_file("class.txt", numbered_students(200))
+    expect run_command("{class_command} --level easy --seed 4294967295") == CommandResult {}
+    (maps, keys) = saved_set()
+    names = List.filled_by(200, i => "Student {i + 1}")
+    for file in [maps, keys] { expect texts_after(file, ">Name: ") == names }
+  })
+}
+
+test "a list that's missing or bad is named, and nothing is written" with scenarios {
+  cases: List<(Text?, Int, Text)> = [
+    (none, 1, "\"class.txt\": no such file or folder"),
+    ("", 2, "class.txt: a list has 1 to 200 students, and this has 0"),
+    (numbered_students(201), 2, "class.txt: a list has 1 to 200 students, and this has 201"),
+    (
+      "Ann\n\nBen: hrad\nCara\n",
+      2,
+      "class.txt: line 3: a colon has to be followed by just easy, medium or hard",
+    ),
+  ]
+  (list, exit_code, reason) = each(cases)
+  with_tool(() => {
+    if list is some(text) { write_file("class.txt", text) }
+    expect run_command(each(class_command, "--class class.txt --key keys.html"))
+      == CommandResult { exit_code, stderr: "bone: {reason}\n" }
+    expect read_file("maps.html") is none and read_file("keys.html") is none
+  })
+}
+
+test "a class needs a key, and no output may replace its list" with scenarios {
+  (outputs, reason) = each(
+    ("-o maps.html", "--class needs --key"),
+    ("", "--class needs --key"),
+    ("-o maps.html --key ./class.txt", "an output would replace this list"),
+    ("--key class.txt", "an output would replace this list"),
+    ("-o class.txt --key keys.html", "an output would replace this list"),
+  )
+  with_tool(() => {
+    write_file("class.txt", "Ann\n")
+    refused = run_command("--class class.txt {outputs}")
+    expect refused.exit_code == 2 and refused.stdout == "" and refused.stderr.contains(reason)
+    expect read_file("class.txt") == "Ann\n"
+    expect read_file("maps.html") is none and read_file("keys.html") is none
+  })
+}
+
+test "if a set's keys can't be saved, or share the maps' file, the maps stay" with scenarios {
+  (keys, exit_code) = each(("./maps.html", 2), ("nowhere/keys.html", 1))
+  with_tool(() => {
+    write_file("class.txt", "Ann\n")
+    command = "--class class.txt --seed 7 --level easy"
+    expect run_command("{command} -o maps.html --key {keys}").exit_code == exit_code
+    expect read_file("maps.html") == run_command("{command} --key keys.html").stdout
   })
 }
