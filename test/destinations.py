@@ -2,6 +2,7 @@
 """Sends the two sheets to every pair of names, where standard output is one of the files too.
 
 The map always arrives. The program exits with 0 just if the key does, and with 2 if they'd share.
+A class's two files go the same way, and neither replaces its list by any name.
 """
 import itertools
 import os
@@ -10,6 +11,8 @@ import tempfile
 from pathlib import Path
 
 COMMAND = [os.environ["PROGRAM"], "--seed", "7", "--level", "easy"]
+LIST = Path("class.txt").resolve()
+CLASS_COMMAND = [*COMMAND, "--class", LIST]
 
 # Each name, and the file that it leads to.
 FILES = {
@@ -23,19 +26,42 @@ FILES = {
     "link-to-new.svg": "new.svg",
 }
 
-subprocess.run([*COMMAND, "-o", "map.svg", "--key", "key.svg"], check=True)
-for out, key in itertools.product([None, *FILES], FILES):
-    options = [*(["-o", out] if out else []), "--key", key]
-    with tempfile.TemporaryDirectory(dir=".") as name:
-        folder = Path(name)
-        (folder / "old.svg").write_text("last week's sheet")
-        for target in ["old.svg", "new.svg"]:
-            (folder / f"link-to-{target}").symlink_to(target)
-        with open(folder / "printed.svg", "wb") as printed:
-            status = subprocess.run([*COMMAND, *options], cwd=folder, stdout=printed).returncode
 
-        map_file, key_file = folder / FILES[out or "/dev/stdout"], folder / FILES[key]
-        assert status == (2 if map_file == key_file else 0), f"{options} exited with {status}"
-        assert map_file.read_bytes() == Path("map.svg").read_bytes(), options
-        if status == 0:
-            assert key_file.read_bytes() == Path("key.svg").read_bytes(), options
+def check_pairs(command):
+    subprocess.run([*command, "-o", "map.svg", "--key", "key.svg"], check=True)
+    for out, key in itertools.product([None, *FILES], FILES):
+        options = [*(["-o", out] if out else []), "--key", key]
+        with tempfile.TemporaryDirectory(dir=".") as name:
+            folder = Path(name)
+            (folder / "old.svg").write_text("last week's sheet")
+            for target in ["old.svg", "new.svg"]:
+                (folder / f"link-to-{target}").symlink_to(target)
+            with open(folder / "printed.svg", "wb") as printed:
+                status = subprocess.run([*command, *options], cwd=folder, stdout=printed).returncode
+
+            map_file, key_file = folder / FILES[out or "/dev/stdout"], folder / FILES[key]
+            assert status == (2 if map_file == key_file else 0), f"{options} exited with {status}"
+            assert map_file.read_bytes() == Path("map.svg").read_bytes(), options
+            if status == 0:
+                assert key_file.read_bytes() == Path("key.svg").read_bytes(), options
+
+
+def check_list_is_kept(name):
+    for outputs in [["-o", name, "--key", "keys.html"], ["-o", "maps.html", "--key", name]]:
+        with open(LIST, "ab") as printed:
+            status = subprocess.run([*CLASS_COMMAND, *outputs], stdout=printed).returncode
+        assert status == 2, f"{outputs} exited with {status}"
+
+
+LIST.write_text("Ann\nBen\n")
+check_pairs(COMMAND)
+check_pairs(CLASS_COMMAND)
+
+Path("link.txt").symlink_to(LIST)
+Path("folder").mkdir()
+for name in ["class.txt", "link.txt", "folder/../class.txt", "/dev/stdout"]:
+    check_list_is_kept(name)
+with open(LIST, "ab") as printed:
+    refused = subprocess.run([*CLASS_COMMAND, "--key", "keys.html"], stdout=printed)
+assert refused.returncode == 2
+assert LIST.read_text() == "Ann\nBen\n" and not list(Path().glob("*.html"))

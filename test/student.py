@@ -461,19 +461,24 @@ def fingerprint(sheets):
     return hashlib.sha256(repr(parts).encode()).hexdigest()[:16]
 
 
-for level in LEVELS:
-    keys = {}
-    for seed in SEEDS:
-        options = ["--seed", str(seed), "--level", level, "-o", "map.svg", "--key", "key.svg"]
-        print(*options)
-        subprocess.run([os.environ["PROGRAM"], *options], check=True)
-        sheet, key = Sheet("map.svg"), Sheet("key.svg")
-        assert sheet.words[-1] == key.words[-1] == f"Seed {seed}, {level}"
-        check_contents(sheet, level)
-        for each in [sheet, key]:
-            check_spacing(each)
-            check_sides(each)
-        check_key(key, sheet, solve(sheet))
-        keys[seed] = key
-    found = fingerprint(keys[seed] for seed in range(100))
-    assert found == FINGERPRINTS[level], f"{level} keys no longer mark the old maps: {found}"
+def main():
+    for level in LEVELS:
+        keys = {}
+        for seed in SEEDS:
+            options = ["--seed", str(seed), "--level", level, "-o", "map.svg", "--key", "key.svg"]
+            print(*options)
+            subprocess.run([os.environ["PROGRAM"], *options], check=True)
+            sheet, key = Sheet("map.svg"), Sheet("key.svg")
+            assert sheet.words[-1] == key.words[-1] == f"Seed {seed}, {level}"
+            check_contents(sheet, level)
+            for each in [sheet, key]:
+                check_spacing(each)
+                check_sides(each)
+            check_key(key, sheet, solve(sheet))
+            keys[seed] = key
+        found = fingerprint(keys[seed] for seed in range(100))
+        assert found == FINGERPRINTS[level], f"{level} keys no longer mark the old maps: {found}"
+
+
+if __name__ == "__main__":
+    main()
