@@ -34,7 +34,7 @@ fn edition(handout: Handout) -> Text { sheet.edition_of(handout.seed, handout.st
 // In hundredths of the font's size. The name's column holds a third as much again.
 const long_name = 2000
 
-// A long name is set small enough to take two lines without making its row taller.
+// A row has the height for two lines, and a name that's likely to need them is set smaller.
 fn answer_row(place: Int, handout: Handout) -> Html {
   student = handout.student
   length = if lettering.width(student.name) > long_name { "long" } else { "short" }
@@ -72,6 +72,7 @@ const style = """
   th \{ width: 17mm }
   th:first-child \{ width: 12mm }
   th:nth-child(2) \{ width: auto }
+  td \{ line-height: 2.9mm }
   td:last-child \{ font-weight: bold }
   .long \{ font-size: 2.8mm }
   """

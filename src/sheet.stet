@@ -114,17 +114,20 @@ pub fn map(plan: Garden, spots: [Spot], clues: [Clue], edition: Str, name: Str? 
   }.svg()
 }
 
-// In a wide font, the answer's blank ends 60 mm from the left margin.
-const name_room = 100 * millimetre
+// A last letter's tail or accent may overhang its place.
+const name_end = right_margin - 2 * millimetre
 
-// Returns a name that ends at the right margin. A long one is set smaller, and then narrower. The
+// In a wide font, the answer's blank ends 60 mm from the left margin.
+const name_room = name_end - (left_margin + 70 * millimetre)
+
+// Returns a name that ends by the right margin. A long one is set smaller, and then narrower. The
 // browser fits it to `textLength`, so no font or character can take it out of its room.
 pub fn name_line(name: Str, y: Int) -> Html {
   words = "Name: {name}"
   width = lettering.width(words)
   size = (100 * name_room / width).clamp(28, 40)
   length = min(width * size / 100, name_room)
-  "<text class='student' x='{right_margin - length}' y='{y}' font-size='{size}' textLength='{length}' lengthAdjust='spacingAndGlyphs' style='white-space: pre'>{words}</text>"
+  "<text class='student' x='{name_end - length}' y='{y}' font-size='{size}' textLength='{length}' lengthAdjust='spacingAndGlyphs' style='white-space: pre'>{words}</text>"
 }
 
 pub fn clue_line(index: Int, clue: Clue, y: Int, colour: Str) -> Html {

@@ -28,9 +28,9 @@ fn attribute(element: Str, name: Str) -> Int {
   rest.cut('\'').0.to_int() else panic("the attribute isn't a number")
 }
 
-test "any name ends at the margin, and starts 10 mm after the answer's blank" (name: Text) {
+test "any name ends by the margin, and starts 10 mm after the answer's blank" (name: Text) {
   element = name_line(each(name, "I", "W".repeat(40), "王".repeat(40), "\u{200b}"), 0).xml()
   expect attribute(element, "x") >= 900
-  expect attribute(element, "x") + attribute(element, "textLength") == 1900
+  expect attribute(element, "x") + attribute(element, "textLength") == 1880
   expect attribute(element, "font-size") >= 28
 }
