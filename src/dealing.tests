@@ -5,13 +5,13 @@ fn class_of(levels: [Level]) -> List<Student> {
   levels.map(level => Student { name: "Ann", level })
 }
 
-fn seeds_of(handouts: [Handout]) -> List<u32> { handouts.map(handout => handout.seed) }
+fn map_seeds(handouts: [Handout]) -> List<u32> { handouts.map(handout => handout.seed) }
 
 test "in a full class, seeds all differ, and so do answers one or two places apart" {
   levels = List<Level>.filled_by(200, i => if i % 7 == 3 { :medium } else { :easy })
   handouts = deal(each(0, 4_294_967_295), class_of(levels))
   expect handouts.map(handout => handout.student) == class_of(levels)
-  expect Set.of(seeds_of(handouts)).size == 200
+  expect Set.of(map_seeds(handouts)).size == 200
 
   letters = handouts.map(handout => handout.puzzle.answer().letter)
   for i in 2..200 { expect Set.of(letters[i - 2..i + 1]).size == 3 }
@@ -26,16 +26,16 @@ test "each map is the ordinary one for its seed and level" {
 
 test "a corrected name or a latecomer changes nobody's map" (set_seed: u32, late: Level) {
   var students = class_of([:easy, :medium, :easy])
-  before = seeds_of(deal(set_seed, students))
+  before = map_seeds(deal(set_seed, students))
   students[1].name = "Anne"
   students.push(Student { name: "Ben", level: late })
-  expect seeds_of(deal(set_seed, students))[..3] == before
+  expect map_seeds(deal(set_seed, students))[..3] == before
 }
 
 // Two seeds in a set are seldom drawn alike, so this makes it happen.
 test "a seed that's taken is passed over" {
-  (first_choice, _) = next_map(7, :easy, [0], [])
-  expect next_map(7, :easy, [first_choice], []).0 != first_choice
+  (first_choice, _) = next_map(7, :easy, [0], ['Z'])
+  expect next_map(7, :easy, [first_choice], ['Z']).0 != first_choice
 }
 
 // At the second place, the first seed that these two draw is their own.
@@ -43,11 +43,11 @@ test "no map has the set's seed" {
   set_seed: u32 = each(98517, 300501)
   var rng = random.stream(set_seed, 1)
   expect seeds.choose(edit rng, :easy).0 == set_seed
-  expect next_map(set_seed, :easy, [0], []).0 != set_seed
+  expect next_map(set_seed, :easy, [0], ['Z']).0 != set_seed
 }
 
 test "sets with made-up seeds share no maps" {
-  dealt = List.filled_by(10, i => seeds_of(deal(u32(i), class_of([:easy; 5]))))
+  dealt = List.filled_by(10, i => map_seeds(deal(u32(i), class_of([:easy; 5]))))
   expect Set.of(dealt.flat_map(each_set => each_set)).size == 50
 }
 

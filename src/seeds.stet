@@ -15,6 +15,7 @@ pub const fresh_seeds = 1_000_000
 // Returns a seed and its puzzle. On average, that takes one or two tries.
 pub fn choose(edit rng: Rng, level: Level) -> (u32, Puzzle) {
   claim result.0 < 1_000_000
+  claim identical(result.1, search.make_puzzle(result.0, level))
 
   loop {
     seed = u32(rng.below(fresh_seeds))
