@@ -10,10 +10,30 @@ const rows_per_page = 35
 
 // It isn't told the set's seed.
 pub fn maps(handouts: [Handout]) -> Text {
+  // A name goes with its own student's garden, spots, clues and seed.
+  claim before sheet.map(plan, spots, clues, corner, name) {
+    any handout in handouts {
+      name == handout.student.name
+        and corner == "Seed {handout.seed}, {handout.student.level.name}"
+        and plan == handout.puzzle.plan
+        and spots == handout.puzzle.spots
+        and clues == handout.puzzle.clues
+    }
+  }
+
   document("Where the Bone Is Buried", handouts.map(handout => student_map(handout)))
 }
 
 pub fn keys(set_seed: u32, handouts: [Handout]) -> Text {
+  // A key has the name, puzzle and seed of the student at its place.
+  claim before key.key(puzzle, corner, owner) {
+    owner is some(Owner { place, name })
+      and handouts.get(place - 1) is some(handout)
+      and name == handout.student.name
+      and corner == "Seed {handout.seed}, {handout.student.level.name}"
+      and identical(puzzle, handout.puzzle)
+  }
+
   rows = List.filled_by(handouts.size, i => answer_row(i + 1, handouts[i]))
   lists = rows.chunks(rows_per_page).map(chunk => answer_page(set_seed, chunk))
   sheets = List.filled_by(handouts.size, i => student_key(i + 1, handouts[i]))

@@ -91,6 +91,28 @@ fn run(options: Options) {
 }
 
 fn run_class(options: Options, list: Path) {
+  // One set is dealt, to the list that was read. Picking among several could spoil the odds.
+  claim dealing.deal.calls.size <= 1
+  claim before dealing.deal(used, _) {
+    if options.seed is some(given) { used == given } else { used < 1_000_000 }
+  }
+
+  claim before dealing.deal(_, dealt_to) {
+    any roster.parse(_, usual) returned listed { usual == options.level and dealt_to == listed }
+  }
+
+  // Both files are drawn from that set, and the answer list is given the seed that makes it again.
+  claim before booklets.maps(drawn) {
+    any dealing.deal(_, _) returned dealt { identical(drawn, dealt) }
+  }
+
+  claim before booklets.keys(shown, drawn) {
+    any dealing.deal(used, _) returned dealt { shown == used and identical(drawn, dealt) }
+  }
+
+  // A list that's refused leaves every file alone.
+  claim before io.save_or_print(_, _) { roster.parse returned _ }
+
   key_file = options.key else fail NoKey {}
   contents = io.read(list)
   if io.is_same_file(list, options.map_file()) or io.is_same_file(list, key_file.path()) {
