@@ -19,5 +19,6 @@ proof fn small_remainders(a: Int, b: Int, offset: Int, divisor: Int, rest_x: Int
   require offset * divisor + a * rest_x + b * rest_y == 0
   claim offset.abs() <= a.abs() + b.abs()
 
+  // The remainders bound the offset times the divisor, which then cancels.
   prove offset.abs() * divisor.abs() <= (a.abs() + b.abs()) * divisor.abs()
 }
