@@ -1,10 +1,13 @@
 # Notes
 
 ## Open questions
-- Is a class list that isn't UTF-8 one that "can't be read"? It's taken to break the list's rules,
-  so the program exits with 2 and gives the line.
-- What are a name's 40 "characters"? They're counted as a reader would count them, so a letter and
-  its accent are one, however they were typed.
+- What if a kept map, one whose seed is on its line, has the same answer as a map one or two places
+  above, or the same seed as any above or as the set? Neither map may change (rules 11 and 13), and
+  the set would break rule 6 or 10. So the list is refused: the program exits with 2 and gives the
+  lines. Would the owner rather have a picked map above give way, or allow the clash?
+- Without `--seed`, the program tries up to 100 set seeds for one with no clash. That's nearly always
+  enough for a class of 30, but not for a long list with dozens of kept maps spread among new ones.
+  Is it all right to refuse those? Kept maps at the top of a list never clash with new ones.
 
 ## Rules that must always hold
 1. Exactly one marked spot fits all the clues, and it's the one that the key names.
@@ -15,8 +18,8 @@
 5. The key's lines are the clues' boundaries, and it shades just the ground that fits every clue.
 6. The student's map doesn't give the answer away. When the program picks the seed, no letter and no
    guess such as "the spot nearest the middle" wins more than twice as often as a blind guess, on
-   the sheets that it really writes. In a class's set, that holds at every place in the list, even
-   if the set's seed is made up. The file of maps holds no answer, and not the set's seed.
+   the sheets that it really writes. In a class's set, that holds at every place whose line gives no
+   seed, even if the set's seed is made up. The file of maps holds no answer, and not the set's seed.
 7. The same seed and level always give the same map, so a key that's made today marks a map that was
    printed earlier. "The same map" means the same garden, dots, black lines, spots, letters, clues
    and answer. Pictures may change. Old seeds keep their maps, though made-up ones favour the
@@ -28,9 +31,11 @@
 10. Students one or two places apart never have the same answer, whatever their levels. No two
     students in a set have the same seed.
 11. A set that's made again from its seed marks the maps that were handed out. A student's map
-    depends only on the set's seed and the levels down to their place, and its own seed and level
-    make it again.
+    depends only on the set's seed, and the levels and given seeds down to their place. Its own seed
+    and level make it again.
 12. No output replaces the class list, and a run whose list is refused writes nothing.
+13. A student whose line gives a seed is never handed a different map.
+14. A list that gives no seeds makes the same set as it did before lines could give them.
 
 ## Other rules
 - The garden is 17 by 13 yards, with north at the top. It has three trees, two other landmarks, and
@@ -59,8 +64,10 @@
   million. No map in a set has the set's seed as its own.
 - A name may hold invisible joiners and direction marks, since some scripts need them. A tab inside
   a name is a control character, and a colon needs a level after it.
-- A list's bad line is reported ahead of its having too many students. Blank lines count toward a
-  line's number, but not toward a student's place.
+- A seed on a line may have leading zeros, which the sheets leave out.
+- A list's bad line is reported ahead of its having too many students, and both ahead of a clash.
+  Blank lines count toward a line's number, but not toward a student's place.
+- Two lines can't give the same seed, even with different levels.
 - The seed is on the student's map, as well as the key.
 - A file that's named is replaced without asking. If `--key` names the file that the map is saved or
   printed to, it gets just the map, and the program exits with 2.
