@@ -2,7 +2,7 @@ import ./guesses { Solved, good_guesses }
 import ./search
 
 fn class_of(levels: [Level]) -> List<Student> {
-  levels.map(level => Student { name: "Ann", level })
+  List.filled_by(levels.size, i => Student { name: "Ann", level: levels[i], line: i + 1 })
 }
 
 fn map_seeds(handouts: [Handout]) -> List<u32> { handouts.map(handout => handout.seed) }
@@ -28,7 +28,7 @@ test "a corrected name or a latecomer changes nobody's map" (set_seed: u32, late
   var students = class_of([:easy, :medium, :easy])
   before = map_seeds(deal(set_seed, students))
   students[1].name = "Anne"
-  students.push(Student { name: "Ben", level: late })
+  students.push(Student { name: "Ben", level: late, line: 4 })
   expect map_seeds(deal(set_seed, students))[..3] == before
 }
 

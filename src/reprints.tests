@@ -109,7 +109,8 @@ test "two hundred seeds keep their puzzles on each level" {
 
 // Returns each student's seed and answer.
 fn dealt(set_seed: u32, levels: [Level]) -> Text {
-  handouts = dealing.deal(set_seed, levels.map(level => Student { name: "Ann", level }))
+  class = List.filled_by(levels.size, i => Student { name: "Ann", level: levels[i], line: i + 1 })
+  handouts = dealing.deal(set_seed, class)
   handouts.map(handout => "{handout.seed} {handout.puzzle.answer().letter}").join(", ")
 }
 

@@ -5,7 +5,7 @@ import ./search { Level }
 const max_students = 200
 const max_name_characters = 40
 
-pub data Student { name: Text, level: Level }
+pub data Student { name: Text, level: Level, line: Int }
 
 pub table Problem | message: LogLine {
   not_utf8        | "it isn't UTF-8 text"
@@ -36,7 +36,7 @@ pub fn parse(list: [u8], usual: Level) -> List<Student> {
     number += 1
     line = (ended.strip_suffix("\r") else ended).trim_chars(padding)
     if line.is_empty() { continue }
-    student = parse_line(line, usual) catch problem { fail BadList.line(number, problem) }
+    student = parse_line(line, number, usual) catch problem { fail BadList.line(number, problem) }
     students.push(student)
   }
 
@@ -44,14 +44,14 @@ pub fn parse(list: [u8], usual: Level) -> List<Student> {
   students
 }
 
-fn parse_line(line: [u8], usual: Level) -> Student {
+fn parse_line(line: [u8], number: Int, usual: Level) -> Student {
   text = line.utf8() else fail Problem.not_utf8
   (padded, after_colon) = text.cut(':')
   name = padded.trim_chars(padding)
   if name.char_list().any(c => unicode.category(c) is :control) { fail Problem.control }
   if not (1 <= unicode.grapheme_count(name) <= max_name_characters) { fail Problem.name_length }
 
-  word = after_colon else return Student { name, level: usual }
+  word = after_colon else return Student { name, level: usual, line: number }
   level = Level.from_name(word.trim_chars(padding).lower_ascii()) else fail Problem.unknown_level
-  Student { name, level }
+  Student { name, level, line: number }
 }

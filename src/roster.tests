@@ -1,11 +1,11 @@
-fn student(name: Str, level: Level) -> Student { Student { name, level } }
+fn student(name: Str, level: Level, line: Int = 1) -> Student { Student { name, level, line } }
 
 test "students keep their order, and may share a name" {
   expect parse("Lee, Ann: Hard\nBen\nCara: easy\nBen\n", :medium) == [
     student("Lee, Ann", :hard),
-    student("Ben", :medium),
-    student("Cara", :easy),
-    student("Ben", :medium),
+    student("Ben", :medium, line: 2),
+    student("Cara", :easy, line: 3),
+    student("Ben", :medium, line: 4),
   ]
 }
 
@@ -13,8 +13,8 @@ test "a byte-order mark, Windows line endings, blank lines and padding are ignor
   list = "\u{feff} Zoë O'Neill \r\n\r\n \t\n<b>Tom</b> & \"Jo\"\t:\tMEDIUM \r\nMary  Ann:hard"
   expect parse(list, :easy) == [
     student("Zoë O'Neill", :easy),
-    student("<b>Tom</b> & \"Jo\"", :medium),
-    student("Mary  Ann", :hard),
+    student("<b>Tom</b> & \"Jo\"", :medium, line: 4),
+    student("Mary  Ann", :hard, line: 5),
   ]
 }
 
