@@ -10,47 +10,114 @@ import ./seeds
 
 pub data Handout { student: Student, seed: u32, puzzle: Puzzle }
 
+// Why a student can't keep the map that their line gives.
+pub type Clash { line: Int, cause: Cause }
+type Cause = sets_seed | same_seed(above: Student) | same_answer(above: Student)
+
+pub Clash is Shown {
+  fn text(self) -> LogLine {
+    match @cause {
+      :sets_seed => "line {@line}: its seed is the set's too, so use another --seed"
+      :same_seed(above) if above.seed is none =>
+        "line {@line}: the new map for line {above.line} has the same seed, so use another --seed"
+      :same_seed(above) =>
+        "line {@line}: line {above.line} gives the same seed, and no two students may share one"
+      :same_answer(above) if above.seed is none => "line {@line}: the new map for line {above.line} has the same answer, so use another --seed, or put the lines with seeds first"
+      :same_answer(above) => "line {@line}: the map on line {above.line} has the same answer, so put them at least three places apart"
+    }
+  }
+}
+
+// A map that's kept can't be changed, and nor can those above it, so a clash fails the whole set.
 pub fn deal(set_seed: u32, students: [Student]) -> List<Handout> {
   // Everyone gets the ordinary map for a seed and their level, in the list's order.
-  claim result.size == students.size
-  claim every i, handout in result { handout.student == students[i] }
-  claim every handout in result {
-    identical(handout.puzzle, make_puzzle(handout.seed, handout.student.level))
+  claim if succeeds { result.size == students.size }
+  claim if succeeds {
+    every i, handout in result { handout.student == students[i] }
   }
 
-  claim every i, handout in result {
-    handout.seed != set_seed and every j in 0..i { result[j].seed != handout.seed }
+  claim if succeeds {
+    every handout in result {
+      identical(handout.puzzle, make_puzzle(handout.seed, handout.student.level))
+    }
+  }
+
+  claim if succeeds {
+    every i, handout in result {
+      handout.seed != set_seed and every j in 0..i { result[j].seed != handout.seed }
+    }
   }
 
   // Students one or two places apart have different answers.
-  claim every i, handout in result {
-    every j in max(i - 2, 0)..i {
-      result[j].puzzle.answer().letter != handout.puzzle.answer().letter
+  claim if succeeds {
+    every i, handout in result {
+      every j in max(i - 2, 0)..i {
+        result[j].puzzle.answer().letter != handout.puzzle.answer().letter
+      }
     }
   }
 
   // Copying the letter that a neighbour has rightly worked out never gives a spot that fits.
-  claim every i, handout in result {
-    every j in max(i - 2, 0)..i { no_letter_solves_both(result[j].puzzle, handout.puzzle) }
+  claim if succeeds {
+    every i, handout in result {
+      every j in max(i - 2, 0)..i { no_letter_solves_both(result[j].puzzle, handout.puzzle) }
+    }
   }
 
-  // This is for `only_earlier_levels_count`.
-  claim every i, handout in result {
-    handout.seed
-      == next_map(set_seed, students[i].level, seeds_of(result)[..i], letters_of(result)[..i]).0
+  // A student whose line gives a seed is never handed a different map.
+  claim if succeeds {
+    every i, student in students {
+      if student.seed is some(given) {
+        result[i].seed == given and identical(result[i].puzzle, make_puzzle(given, student.level))
+      }
+    }
   }
+
+  // Anyone else's is picked in the same way, whether the maps above were kept or picked.
+  claim if succeeds {
+    every i, handout in result {
+      if students[i].seed is none {
+        handout.seed
+          == next_map(set_seed, students[i].level, seeds_of(result)[..i], letters_of(result)[..i]).0
+      }
+    }
+  }
+
+  claim if fails { students.any(student => student.seed is not none) }
 
   var handouts = List<Handout>(), taken = List<u32>(), letters = List<Char>()
   for student in students {
     invariant taken == seeds_of(handouts) and letters == letters_of(handouts)
 
-    (seed, puzzle) = next_map(set_seed, student.level, taken, letters)
+    (seed, puzzle) = if student.seed is some(given) {
+      (given, kept_map(set_seed, student, given, handouts))
+    } else {
+      next_map(set_seed, student.level, taken, letters)
+    }
+
     taken.push(seed)
     letters.push(puzzle.answer().letter)
     handouts.push(Handout { student, seed, puzzle })
   }
 
   handouts
+}
+
+fn kept_map(set_seed: u32, student: Student, seed: u32, above: [Handout]) -> Puzzle {
+  line = student.line
+  if seed == set_seed { fail Clash { line, cause: :sets_seed } }
+  if above.first_where(other => other.seed == seed) is some(twin) {
+    fail Clash { line, cause: :same_seed(twin.student) }
+  }
+
+  puzzle = make_puzzle(seed, student.level)
+  for neighbour in above.last_items(2) {
+    if neighbour.puzzle.answer().letter == puzzle.answer().letter {
+      fail Clash { line, cause: :same_answer(neighbour.student) }
+    }
+  }
+
+  puzzle
 }
 
 // Chooses as for a single map, which evens the odds, until one has a new seed and answer. It isn't
@@ -87,21 +154,23 @@ spec fn no_letter_solves_both(one: Puzzle, other: Puzzle) -> Bool {
   }
 }
 
-// Whatever the names are, and whoever comes later, the same levels give the same seeds.
-pub proof fn only_earlier_levels_count(
+// Whatever the names are, and whoever comes later, the same levels and given seeds deal alike.
+pub proof fn only_earlier_lines_count(
   set_seed: u32,
   one: [Student],
   other: [Student],
   place: Size,
 ) {
   require place < one.size, place < other.size
-  require every i in 0..=place { one[i].level == other[i].level }
+  require every i in 0..=place {
+    one[i].level == other[i].level and one[i].seed == other[i].seed
+  }
 
   claim if deal(set_seed, one) returns first and deal(set_seed, other) returns second {
     every i in 0..=place { first[i].seed == second[i].seed }
   }
 
-  if place > 0 { only_earlier_levels_count(set_seed, one, other, place - 1) }
+  if place > 0 { only_earlier_lines_count(set_seed, one, other, place - 1) }
   prove if deal(set_seed, one) returns first and deal(set_seed, other) returns second {
     seeds_of(first)[..place] == seeds_of(second)[..place]
       and letters_of(first)[..place] == letters_of(second)[..place]

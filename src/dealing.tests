@@ -32,6 +32,47 @@ test "a corrected name or a latecomer changes nobody's map" (set_seed: u32, late
   expect map_seeds(deal(set_seed, students))[..3] == before
 }
 
+test "giving any students the seeds that they were dealt changes nobody's map" (
+  set_seed: u32,
+  is_kept: [Bool; 5],
+) {
+  var students = class_of([:easy; 5])
+  before = map_seeds(deal(set_seed, students))
+  for i in 0..5 {
+    if is_kept[i] { students[i].seed = before[i] }
+  }
+
+  expect map_seeds(deal(set_seed, students)) == before
+}
+
+test "a kept map changes none above it, and is refused just if it clashes" (
+  set_seed: u32,
+  seed: u32,
+) {
+  var students = class_of([:easy; 6])
+  above = deal(set_seed, students[..3])
+  students[3].seed = seed
+
+  letter = search.make_puzzle(seed, :easy).answer().letter
+  if seed == set_seed
+      or map_seeds(above).has(seed)
+      or above[1..].any(handout => handout.puzzle.answer().letter == letter) {
+    expect deal(set_seed, students) fails Clash { line: 4, .. }
+  } else {
+    handouts = deal(set_seed, students)
+    expect map_seeds(handouts)[..4] == map_seeds(above) + [seed]
+    expect handouts[4..].all(handout => handout.puzzle.answer().letter != letter)
+  }
+}
+
+test "a new map gives way to the same one that's kept above it" {
+  var students = class_of([:easy; 4])
+  first_choice = deal(7, students)[3].seed
+  students[0].seed = first_choice
+  dealt = map_seeds(deal(7, students))
+  expect dealt[0] == first_choice and dealt[3] != first_choice
+}
+
 // Two seeds in a set are seldom drawn alike, so this makes it happen.
 test "a seed that's taken is passed over" {
   (first_choice, _) = next_map(7, :easy, [0], ['Z'])

@@ -124,7 +124,7 @@ fn run_class(options: Options, list: Path) {
   }
 
   set_seed = options.seed else u32(Random.below(seeds.fresh_seeds))
-  handouts = dealing.deal(set_seed, students)
+  handouts = dealing.deal(set_seed, students) catch e { fail RefusedList { list, reason: "{e}" } }
   options.save(booklets.maps(handouts), () => booklets.keys(set_seed, handouts))
 }
 

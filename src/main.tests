@@ -222,7 +222,7 @@ test "a list that's missing or bad is named, and nothing is written" with scenar
     (
       "Ann\n\nBen: hrad\nCara\n",
       2,
-      "class.txt: line 3: a colon has to be followed by just easy, medium or hard",
+      "class.txt: line 3: a colon has to be followed by easy, medium or hard",
     ),
   ]
   (list, exit_code, reason) = each(cases)
@@ -259,4 +259,79 @@ test "if a set's keys can't be saved, or share the maps' file, the maps stay" wi
     expect run_command("{command} -o maps.html --key {keys}").exit_code == exit_code
     expect read_file("maps.html") == run_command("{command} --key keys.html").stdout
   })
+}
+
+// Returns each row of the answer list, such as "1 Ben hard 403052 M".
+fn answer_rows(keys: Str) -> List<Text> {
+  keys.lines()
+    .filter(line => line.starts_with("<tr><td>"))
+    .map(row => texts_after(row, ">").filter(cell => cell != "").join(" "))
+}
+
+test "a seed on a student's line is on their row of the answer list" with scenarios {
+  (set_seed, list, rows) = each(
+    (1, "Ben: hard 403052\n", "1 Ben hard 403052 M"),
+    (
+      2027,
+      "Ben: hard 403052\nAnn\nCara 2: easy\n",
+      "1 Ben hard 403052 M; 2 Ann medium 73869 K; 3 Cara 2 easy 109679 A",
+    ),
+    (
+      2027,
+      "Lee, Ann: Hard\nBen\nCara: easy\nBen\nDev: easy 924332\n",
+      "1 Lee, Ann hard 525749 F; 2 Ben medium 73869 K; 3 Cara easy 109679 A; 4 Ben medium 111058 F; 5 Dev easy 924332 G",
+    ),
+    (
+      7,
+      "Ann:EASY\t0 \r\n\r\nBen : Medium   4294967295\r\n",
+      "1 Ann easy 0 C; 2 Ben medium 4294967295 L",
+    ),
+  )
+  with_tool(() => {
+    write_file("class.txt", list)
+    expect run_command("{class_command} --seed {set_seed}") == CommandResult {}
+    expect answer_rows(saved_set().1).join("; ") == rows
+  })
+}
+
+fn expect_refusal(list: Str, options: Str, reason: Str) {
+  write_file("class.txt", list)
+  expect run_command("{class_command} {options}")
+    == CommandResult { exit_code: 2, stderr: "bone: class.txt: {reason}\n" }
+  expect read_file("maps.html") is none and read_file("keys.html") is none
+}
+
+test "a seed with no level, a bad seed or more words make a bad line" with scenarios {
+  bad_seed = "a level can only be followed by a seed, in digits, from 0 to 4294967295"
+  no_level = "a colon has to be followed by easy, medium or hard"
+  with_tool(() => {
+    expect_refusal("Ann\n\nBen: hard 4294967296\n", "", "line 3: {bad_seed}")
+    expect_refusal("Ann\nBen: 403052\n", "", "line 2: {no_level}")
+    expect_refusal("Ann\nBen\nCara\nDev: easy -27\n", "", "line 4: {bad_seed}")
+    expect_refusal("Ann\nBen: hard 403052 again\n", "", "line 2: {bad_seed}")
+  })
+}
+
+// Set 2027 deals Ann 525749 and Ben 73869. Both 73869 on medium and 375 on easy have the answer K.
+test "a kept map that clashes is refused, with both lines and a way out" with scenarios {
+  (list, reason) = each(
+    ("Ann\n\nBen: easy 2027", "line 3: its seed is the set's too, so use another --seed"),
+    (
+      "\nAnn: hard\nBen\nCara\nDev: easy 525749",
+      "line 5: the new map for line 2 has the same seed, so use another --seed",
+    ),
+    (
+      "\nAnn: hard 27\nBen\nCara\nDev: easy 027",
+      "line 5: line 2 gives the same seed, and no two students may share one",
+    ),
+    (
+      "Ann: hard\n\nBen\nCara: easy 375",
+      "line 4: the new map for line 3 has the same answer, so use another --seed, or put the lines with seeds first",
+    ),
+    (
+      "Ben: medium 73869\n\nAnn\n\nCara: easy 375",
+      "line 5: the map on line 1 has the same answer, so put them at least three places apart",
+    ),
+  )
+  with_tool(() => expect_refusal(list, "--seed 2027", reason))
 }

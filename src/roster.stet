@@ -1,17 +1,20 @@
-// Reads a class list, which has a line such as "Lee, Ann: hard" for each student, in seating order.
+// Reads a class list, which has a line for each student, in seating order. A line is like "Cara",
+// "Lee, Ann: hard" or "Ben: hard 403052".
 import unicode
 import ./search { Level }
 
 const max_students = 200
 const max_name_characters = 40
 
-pub data Student { name: Text, level: Level, line: Int }
+// A student with a seed keeps that map, and the others get new ones.
+pub data Student { name: Text, level: Level, seed: u32? = none, line: Int }
 
 pub table Problem | message: LogLine {
   not_utf8        | "it isn't UTF-8 text"
   name_length     | "a name has 1 to 40 characters"
   control         | "a name can't hold a tab or another control character"
-  unknown_level   | "a colon has to be followed by just easy, medium or hard"
+  unknown_level   | "a colon has to be followed by easy, medium or hard"
+  bad_seed        | "a level can only be followed by a seed, in digits, from 0 to 4294967295"
 }
 
 pub type BadList = line(number: Int, problem: Problem) | count(students: Int)
@@ -51,7 +54,15 @@ fn parse_line(line: [u8], number: Int, usual: Level) -> Student {
   if name.char_list().any(c => unicode.category(c) is :control) { fail Problem.control }
   if not (1 <= unicode.grapheme_count(name) <= max_name_characters) { fail Problem.name_length }
 
-  word = after_colon else return Student { name, level: usual, line: number }
-  level = Level.from_name(word.trim_chars(padding).lower_ascii()) else fail Problem.unknown_level
-  Student { name, level, line: number }
+  choice = after_colon else return Student { name, level: usual, line: number }
+  words = choice.split_in(padding).filter(word => not word.is_empty())
+  level_name = words.first() else fail Problem.unknown_level
+  level = Level.from_name(level_name.lower_ascii()) else fail Problem.unknown_level
+  if words.size == 1 { return Student { name, level, line: number } }
+
+  [_, digits] = words else fail Problem.bad_seed
+  seed = parse_seed(digits) else fail Problem.bad_seed
+  Student { name, level, seed, line: number }
 }
+
+fn parse_seed(digits: Str) -> u32? { u32.of(try digits.to_u64()) }

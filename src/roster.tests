@@ -18,6 +18,17 @@ test "a byte-order mark, Windows line endings, blank lines and padding are ignor
   ]
 }
 
+test "a seed may follow the level, after spaces or tabs" {
+  (digits, seed) = each(("0", 0), ("4294967295", 4_294_967_295), ("0000000000000000000000027", 27))
+  expect parse("Ben : Hard{each(" ", "\t", "  \t ")}{digits} \r\n", :easy)
+    == [Student { ..student("Ben", :hard), seed: u32(seed) }]
+}
+
+test "digits before the colon, or with no colon, are part of the name" {
+  expect parse("Cara 2: easy\nBen hard 403052", :medium)
+    == [student("Cara 2", :easy), student("Ben hard 403052", :medium, line: 2)]
+}
+
 test "a name has up to 40 characters, however many bytes they take" {
   character = each("W", "é", "e\u{301}", "王", "🐕")
   expect parse(character.repeat(40), :easy) == [student(character.repeat(40), :easy)]
@@ -34,6 +45,20 @@ test "the first bad line is given by its number in the file" {
     ("Ben:", Problem.unknown_level),
     ("Ben: easy: hard", Problem.unknown_level),
     ("Ben:Lee: hard", Problem.unknown_level),
+    ("Ben: 403052", Problem.unknown_level),
+    ("Ben: 403052 hard", Problem.unknown_level),
+    ("Ben: hard403052", Problem.unknown_level),
+    ("Ben: hard\u{c}403052", Problem.unknown_level),
+    ("Ben: hard\u{a0}403052", Problem.unknown_level),
+    ("Ben: hard 4294967296", Problem.bad_seed),
+    ("Ben: hard 18446744073709551617", Problem.bad_seed),
+    ("Ben: hard -27", Problem.bad_seed),
+    ("Ben: hard +27", Problem.bad_seed),
+    ("Ben: hard 403,052", Problem.bad_seed),
+    ("Ben: hard 403 052", Problem.bad_seed),
+    ("Ben: hard ٢٧", Problem.bad_seed),
+    ("Ben: hard again", Problem.bad_seed),
+    ("Ben: hard 403052 again", Problem.bad_seed),
     (" : hard", Problem.name_length),
     ("Ben\thard", Problem.control),
     ("Ben\rCara", Problem.control),
