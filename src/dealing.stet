@@ -17,14 +17,21 @@ type Cause = sets_seed | same_seed(above: Student) | same_answer(above: Student)
 pub Clash is Shown {
   fn text(self) -> LogLine {
     match @cause {
-      :sets_seed => "line {@line}: its seed is the set's too, so use another --seed"
-      :same_seed(above) if above.seed is none =>
-        "line {@line}: the new map for line {above.line} has the same seed, so use another --seed"
+      :sets_seed => "line {@line}: its seed is the set's too, so try again without --seed"
+      :same_seed(above) if above.seed is none => "line {@line}: the new map for line {above.line} has the same seed, so try again without --seed"
       :same_seed(above) =>
         "line {@line}: line {above.line} gives the same seed, and no two students may share one"
-      :same_answer(above) if above.seed is none => "line {@line}: the new map for line {above.line} has the same answer, so use another --seed, or put the lines with seeds first"
+      :same_answer(above) if above.seed is none => "line {@line}: the new map for line {above.line} has the same answer, so put the lines with seeds first, or try again without --seed"
       :same_answer(above) => "line {@line}: the map on line {above.line} has the same answer, so put them at least three places apart"
     }
+  }
+}
+
+// Returns whether two lines clash with each other, so that no other set's seed would help.
+pub fn Clash.is_between_kept_maps(self) -> Bool {
+  match @cause {
+    :sets_seed => false
+    :same_seed(above) | :same_answer(above) => above.seed is not none
   }
 }
 

@@ -4,11 +4,11 @@ import io
 import random
 import ./booklets
 import ./clues { Clue }
-import ./dealing
+import ./dealing { Handout }
 import ./garden { Garden }
 import ./key
 import ./puzzle { Spot }
-import ./roster
+import ./roster { Student }
 import ./search { Level }
 import ./seeds
 import ./sheet
@@ -91,8 +91,10 @@ fn run(options: Options) {
 }
 
 fn run_class(options: Options, list: Path) {
-  // One set is dealt, to the list that was read. Picking among several could spoil the odds.
-  claim dealing.deal.calls.size <= 1
+  // One set is dealt, to the list that was read. Picking among several could spoil the odds, so it
+  // only starts again after a clash.
+  claim before dealing.deal(_, _) { dealing.deal never returned _ }
+  claim if options.seed is not none { dealing.deal.calls.size <= 1 }
   claim before dealing.deal(used, _) {
     if options.seed is some(given) { used == given } else { used < 1_000_000 }
   }
@@ -123,9 +125,30 @@ fn run_class(options: Options, list: Path) {
     fail RefusedList { list, reason: "{e}" }
   }
 
-  set_seed = options.seed else u32(Random.below(seeds.fresh_seeds))
-  handouts = dealing.deal(set_seed, students) catch e { fail RefusedList { list, reason: "{e}" } }
+  (set_seed, handouts) = deal_set(options.seed, students) catch e {
+    fail RefusedList { list, reason: "{e}" }
+  }
+
   options.save(booklets.maps(handouts), () => booklets.keys(set_seed, handouts))
+}
+
+// About one set's seed in 25 suits even an awkward class of 30. But none may suit a long list with
+// many kept maps among new ones, so the search has to end.
+const set_seed_tries = 100
+
+// Returns the set's seed and its maps. Unless a seed is given, it passes over those that clash.
+fn deal_set(given: u32?, students: [Student]) -> (u32, List<Handout>) {
+  var tries = 0
+  loop {
+    tries += 1
+    set_seed = given else u32(Random.below(seeds.fresh_seeds))
+    handouts = dealing.deal(set_seed, students) catch clash {
+      if given is not none or clash.is_between_kept_maps() or tries == set_seed_tries { fail clash }
+      continue
+    }
+
+    return (set_seed, handouts)
+  }
 }
 
 fn Options.save(self, map: Str, draw_key: fn() -> Text) {

@@ -315,10 +315,10 @@ test "a seed with no level, a bad seed or more words make a bad line" with scena
 // Set 2027 deals Ann 525749 and Ben 73869. Both 73869 on medium and 375 on easy have the answer K.
 test "a kept map that clashes is refused, with both lines and a way out" with scenarios {
   (list, reason) = each(
-    ("Ann\n\nBen: easy 2027", "line 3: its seed is the set's too, so use another --seed"),
+    ("Ann\n\nBen: easy 2027", "line 3: its seed is the set's too, so try again without --seed"),
     (
       "\nAnn: hard\nBen\nCara\nDev: easy 525749",
-      "line 5: the new map for line 2 has the same seed, so use another --seed",
+      "line 5: the new map for line 2 has the same seed, so try again without --seed",
     ),
     (
       "\nAnn: hard 27\nBen\nCara\nDev: easy 027",
@@ -326,7 +326,7 @@ test "a kept map that clashes is refused, with both lines and a way out" with sc
     ),
     (
       "Ann: hard\n\nBen\nCara: easy 375",
-      "line 4: the new map for line 3 has the same answer, so use another --seed, or put the lines with seeds first",
+      "line 4: the new map for line 3 has the same answer, so put the lines with seeds first, or try again without --seed",
     ),
     (
       "Ben: medium 73869\n\nAnn\n\nCara: easy 375",
@@ -334,4 +334,42 @@ test "a kept map that clashes is refused, with both lines and a way out" with sc
     ),
   )
   with_tool(() => expect_refusal(list, "--seed 2027", reason))
+}
+
+// About half of all set seeds would deal Ann, Ben, Eve or Finn the answer of a kept map below.
+test "without --seed, it picks one that suits the kept maps, and shows it" with scenarios {
+  with_fixed_luck(() => {
+    write_file("class.txt", "Ann\nBen\nCara: easy 375\nDev: easy 27\nEve\nFinn\nGus: easy 0\n")
+    command = "{class_command} --level easy"
+    for _ in 0..20 {
+      expect run_command(command) == CommandResult {}
+      first = saved_set()
+      rows = answer_rows(first.1)
+      expect rows[2..4] == ["3 Cara easy 375 K", "4 Dev easy 27 H"] and rows[6] == "7 Gus easy 0 C"
+
+      set_seed = between(first.1, "Set's seed: ", "<")
+      expect run_command("{command} --seed {set_seed}") == CommandResult {} and saved_set() == first
+    }
+  })
+}
+
+test "without --seed, two kept maps that clash are still refused" with scenarios {
+  reason = "line 4: the map on line 2 has the same answer, so put them at least three places apart"
+  with_fixed_luck(() => expect_refusal("Ann\nBen: medium 73869\nCara\nDev: easy 375", "", reason))
+}
+
+test "a list that suits no seed that's tried is refused, until its kept maps go first"
+    with scenarios {
+  set_time_limit(120s)
+  last_week = dealing.deal(1, roster.parse(numbered_students(66), :easy))
+  kept = last_week.map(handout => "Cara: easy {handout.seed}\n")
+  with_fixed_luck(() => {
+    write_file("class.txt", kept.map(line => "Ann\nBen\n{line}").join(""))
+    refused = run_command("{class_command} --level easy")
+    expect refused.exit_code == 2 and refused.stderr.contains("put the lines with seeds first")
+    expect read_file("maps.html") is none and read_file("keys.html") is none
+
+    write_file("class.txt", kept.join("") + "Ann\nBen\n".repeat(66))
+    expect run_command("{class_command} --level easy") == CommandResult {}
+  })
 }
