@@ -90,6 +90,7 @@ pub fn deal(set_seed: u32, students: [Student]) -> List<Handout> {
     }
   }
 
+  // A list that gives no seeds is always dealt.
   claim if fails { students.any(student => student.seed is not none) }
 
   var handouts = List<Handout>(), taken = List<u32>(), letters = List<Char>()
@@ -111,6 +112,15 @@ pub fn deal(set_seed: u32, students: [Student]) -> List<Handout> {
 }
 
 fn kept_map(set_seed: u32, student: Student, seed: u32, above: [Handout]) -> Puzzle {
+  // It's refused only if handing it out would break a rule.
+  claim if fails {
+    seed == set_seed
+      or above.any(other => other.seed == seed)
+      or above.last_items(2).any(
+        other => other.puzzle.answer().letter == make_puzzle(seed, student.level).answer().letter
+      )
+  }
+
   line = student.line
   if seed == set_seed { fail Clash { line, cause: :sets_seed } }
   if above.first_where(other => other.seed == seed) is some(twin) {

@@ -113,7 +113,7 @@ fn run_class(options: Options, list: Path) {
   }
 
   // A list that's refused leaves every file alone.
-  claim before io.save_or_print(_, _) { roster.parse returned _ }
+  claim before io.save_or_print(_, _) { roster.parse returned _ and dealing.deal returned _ }
 
   key_file = options.key else fail NoKey {}
   contents = io.read(list)
