@@ -16,12 +16,15 @@ import student
 
 PROGRAM = os.environ["PROGRAM"]
 NAMES = ["Lee, Ann", "Zoë O'Neill", '<b>Tom</b> & "Jo"', "W" * 40, "Mary  Ann", "Ben", "Ben"]
+FULL_CLASS = [(NAMES[i % 7], [*student.LEVELS][i // 2 % 3], "") for i in range(200)]
 PAGE = re.compile(r"<svg.*?</svg>\n", re.DOTALL)
 ROW = r"<tr><td>(\d+)</td><td[^>]*><bdi>(.*?)</bdi></td><td>(\w+)</td><td>(\d+)</td><td>(\w)</td>"
 
 
 def write_list(students):
-    Path("class.txt").write_text("".join(f"{name}: {level}\n" for name, level in students), "utf-8")
+    """Each is a name, a level and a seed, which is empty for a new map."""
+    lines = [f"{name}: {level} {seed}".rstrip() + "\n" for name, level, seed in students]
+    Path("class.txt").write_text("".join(lines), "utf-8")
 
 
 def make_set(set_seed):
@@ -49,20 +52,20 @@ def without_name(page):
     return re.sub(r"<text [^>]*>Name[ :][^<]*</text>", "", page)
 
 
-def check_largest_set():
-    students = [(NAMES[i % 7], [*student.LEVELS][i // 2 % 3]) for i in range(200)]
+def check_largest_set(students, set_seed):
     write_list(students)
-    maps, keys = make_set(3141592653)
-    assert "3141592653" not in maps and keys.index("3141592653") < keys.index("<table")
+    maps, keys = make_set(set_seed)
+    assert str(set_seed) not in maps and keys.index(str(set_seed)) < keys.index("<table")
     assert not re.search(r"<script|<!--|href=|src=|url\([^#]", maps + keys)
 
     rows = re.findall(ROW, keys[: keys.index("<svg")])
     assert len({seed for _, _, _, seed, _ in rows}) == 200
     answers = []
-    for (name, level), row, map_page, key_page in zip(
+    for (name, level, given), row, map_page, key_page in zip(
         students, rows, pages(maps), pages(keys), strict=True
     ):
         sheet, key, seed = read(map_page), read(key_page), row[3]
+        assert given in ("", seed)
         answer = student.solve(sheet)
         assert answer not in answers[-2:]
         answers.append(answer)
@@ -78,6 +81,7 @@ def check_largest_set():
     # Outside its maps, the students' file is the same for every set.
     write_list(students[:1])
     assert PAGE.sub("", maps) == PAGE.sub("", make_set(1)[0])
+    return maps
 
 
 # Ways to rank the spots without reading a clue.
@@ -92,7 +96,7 @@ ORDERS = {
 
 def check_odds(set_count=600):
     """The seeds are fixed, so this can't fail by chance."""
-    write_list(("Ann", level) for level in ["medium", "easy", "hard", "easy"])
+    write_list(("Ann", level, "") for level in ["medium", "easy", "hard", "easy"])
     wins = collections.Counter()
     with concurrent.futures.ThreadPoolExecutor(3) as pool:
         for maps, _ in pool.map(make_set, range(1, set_count + 1)):
@@ -108,5 +112,6 @@ def check_odds(set_count=600):
     assert score <= 2 * set_count
 
 
-check_largest_set()
-check_odds()
+if __name__ == "__main__":
+    check_largest_set(FULL_CLASS, 3141592653)
+    check_odds()
