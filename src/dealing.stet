@@ -96,6 +96,11 @@ pub fn deal(set_seed: u32, students: [Student]) -> List<Handout> {
   var handouts = List<Handout>(), taken = List<u32>(), letters = List<Char>()
   for student in students {
     invariant taken == seeds_of(handouts) and letters == letters_of(handouts)
+    invariant every i, seed in taken {
+      if students[i].seed is none {
+        seed == next_map(set_seed, students[i].level, taken[..i], letters[..i]).0
+      }
+    }
 
     (seed, puzzle) = if student.seed is some(given) {
       (given, kept_map(set_seed, student, given, handouts))
