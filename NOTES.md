@@ -5,9 +5,9 @@
   above, or the same seed as any above or as the set? Neither map may change (rules 11 and 13), and
   the set would break rule 6 or 10. So the list is refused: the program exits with 2 and gives the
   lines. Would the owner rather have a picked map above give way, or allow the clash?
-- Without `--seed`, the program tries up to 100 set seeds for one with no clash. That's nearly always
-  enough for a class of 30, but not for a long list with dozens of kept maps spread among new ones.
-  Is it all right to refuse those? Kept maps at the top of a list never clash with new ones.
+- Without `--seed`, the program tries up to 100 set seeds for one with no clash. That's nearly
+  always enough for a class of 30, but may not be for a long list with 20 or more kept maps among new
+  ones. Is it all right to refuse those? Kept maps at the top of a list never clash with new ones.
 
 ## Rules that must always hold
 1. Exactly one marked spot fits all the clues, and it's the one that the key names.
