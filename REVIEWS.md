@@ -53,3 +53,56 @@ These are gaps that README.md or NOTES.md names. The first three bear on NOTES.m
   missing folder, a list on standard input, and the program piped into itself. The list survived.
 - Right-to-left, Cyrillic, accented, emoji and 40-character names on the maps, in Chromium. There were
   no fonts here for Indian scripts, Thai or Chinese, so those weren't seen.
+
+## 2027-01-08, a second review, of c1cd66c
+One new bug, which gives no wrong answer. The code hasn't changed, so the two above still stand.
+
+### Bugs
+**1. Next to kept maps, a new medium map can be guessed more than twice as often as by chance.**
+- Input: this list, with each `--seed` from 1 to 6000. Ann's answer is H, and Ben's is J.
+
+      Ann: medium 839128
+      Ben: medium 705738
+      Cara
+
+  On Cara's map, guess the cross that's nearest to the middle of either the west edge or the east
+  edge, where their names are printed. That takes no clue, and no neighbour's answer.
+- Right: it wins at most 800 times, since a blind guess wins 400. Rule 6 in NOTES.md says so of every
+  place whose line gives no seed, even if the set's seed is made up.
+- Seen: it won 932 times, which is 2.33 times a blind guess. Chance moves that by about 0.07.
+- Add `Dev: medium 698323` and `Eve: medium 448236`, whose answers are G and K, and leave out
+  `--seed`. It then won 551 of 3,000 runs, or 2.76 times a blind guess. The plainer "nearest the
+  middle of the west edge" won 497, or 2.49 times.
+- Those letters are among the worst, but the case isn't rare. With no kept maps, the first guess is
+  already at 1.96 times, over 29,800 medium maps. Leaving out the maps with any two given answers,
+  as two kept maps above do, takes it over 2 for about half of the pairs of letters.
+
+### For the owner to decide
+- **Does rule 6 cover a guess that weighs several things?** I scored each spot by its place in the
+  garden, and its distances from other spots, the landmarks, the path and the fence, without reading
+  a clue. The scores were fitted on about 20,000 maps of a level, from sets with no kept maps. On
+  10,000 others, the top spot won 2.5 times as often as a blind guess on medium, 2.3 on hard and 1.5
+  on easy. No student would do that by eye, and no simple rule that I tried passed 2 on those maps.
+- **Should a set's maps be saved when its keys can't be?** NOTES.md says that they are. With last
+  week's files in place, run `--class class.txt -o maps.html --key missing/keys.html`. It exits with
+  1 and names the key's file, but doesn't say that maps.html was replaced. The new set's seed is
+  nowhere, so each key has to be made singly. Last week's keys.html has the same names and the wrong
+  answers, and only the seeds tell them apart. A key that's too large to save does the same. Two runs
+  at once to the same two files also left one's maps with the other's keys, 4 times in 12, with no
+  message.
+
+### What was tried
+- On about 30,000 maps of each level: 24 ways of ranking the spots, and the spots nearest to and
+  furthest from 221 points. On medium and hard, also some 1,800 guesses that take two steps.
+- Names running into each other, into letters, or under the key's numbers, on 68,000 keys, by
+  estimated widths. Three of the closest were legible in Chromium. A line with no number was never
+  over 17 mm long.
+- test/student.py's checks on 428 hard keys where a "nearer" clue's path or fence ends within 3 mm of
+  a corner of the garden. All passed.
+- Old builds against this one. 3,000 random seeds give the same maps as at 28a0772, and 60 random
+  lists of 30 give the same keys as at 88f3dcd.
+- Printing a single map and key from Chromium. Each takes one page at true scale, on A4 and US Letter.
+- Names with direction marks, a line separator, stacked accents or joined emoji, on the keys and the
+  answer list. A line with no colon, such as `Ben hard 403052`, is all name, and gets a new map.
+- Odd and repeated options, and outputs that are folders, named pipes, looping links, other
+  descriptors or over a size limit. A private key's file stays private, and none was left half written.
