@@ -251,13 +251,27 @@ test "a class needs a key, and no output may replace its list" with scenarios {
   })
 }
 
-test "if a set's keys can't be saved, or share the maps' file, the maps stay" with scenarios {
-  (keys, exit_code) = each(("./maps.html", 2), ("nowhere/keys.html", 1))
+test "if a set's keys share the maps' file, it gets the maps" with scenarios {
   with_tool(() => {
     write_file("class.txt", "Ann\n")
     command = "--class class.txt --seed 7 --level easy"
-    expect run_command("{command} -o maps.html --key {keys}").exit_code == exit_code
+    expect run_command("{command} -o maps.html --key ./maps.html").exit_code == 2
     expect read_file("maps.html") == run_command("{command} --key keys.html").stdout
+  })
+}
+
+test "a key that can't be saved leaves the old maps" with scenarios {
+  with_tool(() => {
+    write_file("class.txt", "Ann\nBen\n")
+    write_file("maps.html", "Last week\n")
+    expect run_command("{each("--class class.txt", "")} -o maps.html --key missing/keys.html")
+      == CommandResult {
+        exit_code: 1,
+        stderr: "bone: \"missing/keys.html\": no such file or folder\n",
+      }
+
+    expect read_file("maps.html") == "Last week\n"
+    expect run_command("--class maps.html --seed 2027 -o a.html --key b.html") == CommandResult {}
   })
 }
 
