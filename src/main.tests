@@ -1,6 +1,6 @@
 // These tests run the real main on a simulated machine.
 import clock { FakeRandom }
-import server/scenarios { CommandResult, read_file, run_command, write_file }
+import server/scenarios { CommandResult, main_host, read_file, run_command, write_file }
 import ./guesses { Solved, good_guesses }
 import ./samples { at }
 
@@ -272,6 +272,36 @@ test "a key that can't be saved leaves the old maps" with scenarios {
 
     expect read_file("maps.html") == "Last week\n"
     expect run_command("--class maps.html --seed 2027 -o a.html --key b.html") == CommandResult {}
+  })
+}
+
+test "whichever step the disk fails at, both files are saved or neither is" with scenarios {
+  set_time_limit(120s)
+  command = "{each("", "--class class.txt")} --seed 7 --level easy"
+  olds: List<Text?> = [none, "Last week"]
+  before = (each(olds), each(olds).map(text => "{text}'s key"))
+  with_tool(() => {
+    write_file("class.txt", "Ann\n")
+    expect run_command("{command} -o map.svg --key key.svg") == CommandResult {}
+    (new_map, new_key) = saved_sheets()
+
+    var step = 0
+    while main_host().edit_disk(disk => disk.failing_calls.is_empty()) {
+      if before.0 is some(text) { write_file("map{step}", text) }
+      if before.1 is some(text) { write_file("key{step}", text) }
+      main_host().edit_disk(disk => { disk.failing_calls = [step] })
+      exit_code = run_command("{command} -o map{step} --key key{step}").exit_code
+      after = (read_file("map{step}"), read_file("key{step}"))
+      if exit_code == 0 {
+        expect after.0 == new_map and after.1 == new_key
+      } else {
+        expect exit_code == 1 and after == before
+      }
+
+      step += 1
+    }
+
+    expect step > 10
   })
 }
 
