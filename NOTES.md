@@ -36,6 +36,9 @@
 12. No output replaces the class list, and a run whose list is refused writes nothing.
 13. A student whose line gives a seed is never handed a different map.
 14. A list that gives no seeds makes the same set as it did before lines could give them.
+15. A key that can't be saved never costs the old maps. If either output can't be written, the
+    program exits with 1, and each ordinary file that `-o` or `--key` names is as it was, or still
+    absent. README.md gives the limits.
 
 ## Other rules
 - The garden is 17 by 13 yards, with north at the top. It has three trees, two other landmarks, and
@@ -71,5 +74,4 @@
 - The seed is on the student's map, as well as the key.
 - A file that's named is replaced without asking. If `--key` names the file that the map is saved or
   printed to, it gets just the map, and the program exits with 2.
-- The map is saved first. If the key then can't be, the new map stays, and so does any older key.
-  A set's two files are treated in the same way.
+- A pipe whose reader has gone counts as an output that can't be written.

@@ -7,6 +7,7 @@ import ./clues { Clue }
 import ./dealing { Handout }
 import ./garden { Garden }
 import ./key
+import ./outputs { NotPutBack, Output, SameFile }
 import ./puzzle { Spot }
 import ./roster { Student }
 import ./search { Level }
@@ -53,13 +54,16 @@ fn main() -> u8 {
         cli.report(cli.invalid("bone", "--key names the file that the map is printed to"))
       SameFile(_) => cli.report(cli.invalid("bone", "--out and --key name the same file"))
       io.Error(reason) => io.report(1, "bone: {reason}")
+      NotPutBack(left) => io.report(
+        1,
+        "bone: {left.cause}, and {left.path} couldn't be put back, so the files may not match",
+      )
     }
   }
 
   0
 }
 
-type SameFile {}
 type NoKey {}
 type RefusedList { list: Path, reason: LogLine }
 
@@ -86,8 +90,9 @@ fn run(options: Options) {
   }
 
   edition = sheet.edition_of(seed, options.level)
-  map = sheet.map(puzzle.plan, puzzle.spots, puzzle.clues, edition)
-  options.save(map, () => key.key(puzzle, edition))
+  map = Output(options.out?.path(), sheet.map(puzzle.plan, puzzle.spots, puzzle.clues, edition))
+  key_file = options.key else return outputs.write(map)
+  outputs.write_both(map, Output(key_file.path(), key.key(puzzle, edition)))
 }
 
 fn run_class(options: Options, list: Path) {
@@ -113,7 +118,9 @@ fn run_class(options: Options, list: Path) {
   }
 
   // A list that's refused leaves every file alone.
-  claim before io.save_or_print(_, _) { roster.parse returned _ and dealing.deal returned _ }
+  claim before outputs.write_both(_, _) { roster.parse returned _ and dealing.deal returned _ }
+  claim never uses files except [files.read, outputs.write_both]
+  claim never uses Stdout except [outputs.write_both]
 
   key_file = options.key else fail NoKey {}
   contents = io.read(list)
@@ -129,7 +136,10 @@ fn run_class(options: Options, list: Path) {
     fail RefusedList { list, reason: "{e}" }
   }
 
-  options.save(booklets.maps(handouts), () => booklets.keys(set_seed, handouts))
+  outputs.write_both(
+    Output(options.out?.path(), booklets.maps(handouts)),
+    Output(key_file.path(), booklets.keys(set_seed, handouts)),
+  )
 }
 
 // About one set's seed in 25 suits even an awkward class of 30. But none may suit a long list with
@@ -151,20 +161,6 @@ fn deal_set(given: u32?, students: [Student]) -> (u32, List<Handout>) {
   }
 }
 
-fn Options.save(self, map: Str, draw_key: fn() -> Text) {
-  // Saving the map puts a new file in the old one's place, and standard output stays with the old.
-  was_shared = @sheets_share_a_file()
-
-  // The map goes first. Two names for a new file can only be told once it exists, and by then it
-  // should hold the sheet that's safe to hand out.
-  io.save_or_print(@out?.path(), add => add(map))
-
-  key_file = @key else return
-  if was_shared or @sheets_share_a_file() { fail SameFile {} }
-
-  io.save_or_print(key_file.path(), add => add(draw_key()))
-}
-
 // A sheet of these has the puzzle that was chosen for this level, and names its seed.
 spec fn was_chosen(level: Level, plan: Garden, spots: [Spot], clues: [Clue], edition: Str) -> Bool {
   any seeds.choose(_, asked) returned (seed, puzzle) {
@@ -176,9 +172,4 @@ spec fn was_chosen(level: Level, plan: Garden, spots: [Spot], clues: [Clue], edi
   }
 }
 
-fn Options.sheets_share_a_file(self) -> Bool {
-  key_file = @key else return false
-  io.is_same_file(@map_file(), key_file.path())
-}
-
-fn Options.map_file(self) -> Path { @out?.path() else "/dev/stdout" }
+fn Options.map_file(self) -> Path { @out?.path() else outputs.standard_output }

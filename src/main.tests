@@ -305,6 +305,27 @@ test "whichever step the disk fails at, both files are saved or neither is" with
   })
 }
 
+test "if the disk goes on failing, the old map outlasts its key, and a changed file is reported"
+    with scenarios {
+  with_tool(() => {
+    var reports = 0
+    for step in 0..100 {
+      for file in ["map.svg", "key.svg"] { write_file(file, "Last week") }
+      main_host().edit_disk(disk => { disk.failing_changes = [step] + List.filled(100, 0) })
+      ended = run_command("--seed 7 --level easy -o map.svg --key key.svg")
+      main_host().edit_disk(disk => disk.failing_changes.clear())
+      if ended.exit_code == 0 { break }
+
+      (map, its_key) = saved_sheets()
+      expect ended.exit_code == 1
+      expect ended.stderr.contains("couldn't be put back") == (its_key != "Last week")
+      if its_key == "Last week" { expect map == "Last week" } else { reports += 1 }
+    }
+
+    expect reports > 0
+  })
+}
+
 // Returns each row of the answer list, such as "1 Ben hard 403052 M".
 fn answer_rows(keys: Str) -> List<Text> {
   keys.lines()
