@@ -423,6 +423,30 @@ test "without --seed, two kept maps that clash are still refused" with scenarios
   with_fixed_luck(() => expect_refusal("Ann\nBen: medium 73869\nCara\nDev: easy 375", "", reason))
 }
 
+// Returns 200 lines, of which every third from line `first` gives one of these seeds.
+fn every_third_kept(level: Level, first: Int, kept: [Int]) -> List<Text> {
+  var lines = List.filled_by(200, i => "S{i + 1}: {level.name}")
+  for i, seed in kept { lines[first - 1 + 3 * i].add(" {seed}") }
+  lines
+}
+
+test "a repeated seed at the end of a long list is reported" with scenarios {
+  var lines = every_third_kept(:hard, first: 102, kept: [
+    276581, 139978, 467895, 607464, 523842, 321370, 810591, 865070, 151762, 439967, 883309, 589654,
+    101787, 541492, 166309, 518438, 265837, 104125, 131151, 384214, 890380, 517650, 336377, 860119,
+    306324, 58190, 83236, 112658, 218256, 19939, 74923, 317814, 349041,
+  ])
+  lines[199].add(" 349041")
+  reason = "line 200: line 198 gives the same seed, and no two students may share one"
+  with_fixed_luck(() => expect_refusal(lines.join("\n"), each("--seed 1", ""), reason))
+}
+
+test "two kept maps with one answer are reported ahead of a clash with a new map" with scenarios {
+  list = "Lee, Ann: Hard\nBen\nCara: easy\nBen\nDev: easy 563727\nEve: medium 426400\n"
+  reason = "line 6: the map on line 5 has the same answer, so put them at least three places apart"
+  with_fixed_luck(() => expect_refusal(list, each("--seed 2027", ""), reason))
+}
+
 test "a list that suits no seed that's tried is refused, until its kept maps go first"
     with scenarios {
   set_time_limit(120s)
