@@ -447,6 +447,55 @@ test "two kept maps with one answer are reported ahead of a clash with a new map
   with_fixed_luck(() => expect_refusal(list, each("--seed 2027", ""), reason))
 }
 
+table OldMap  | level: Level | seed: Int | answer: Char {
+  easy_f      | :easy        | 563727    | 'F'
+  easy_h      | :easy        | 27        | 'H'
+  easy_k      | :easy        | 375       | 'K'
+  easy_2027   | :easy        | 2027      | 'H'
+  medium_f    | :medium      | 426400    | 'F'
+  medium_h    | :medium      | 235664    | 'H'
+  medium_k    | :medium      | 73869     | 'K'
+  medium_2027 | :medium      | 2027      | 'P'
+}
+
+// Returns what's wrong between the kept maps, in a list that has a blank line above each student.
+fn first_mistake(kept: [OldMap?]) -> Text? {
+  var twins = List<Text>(), neighbours = List<Text>()
+  for i in 0..kept.size {
+    for j in 0..i {
+      (some(one), some(other)) = (kept[i], kept[j]) else continue
+      (line, above) = (2 * i + 2, 2 * j + 2)
+      if one.seed == other.seed {
+        twins.push(
+          "line {line}: line {above} gives the same seed, and no two students may share one"
+        )
+      } else if i - j <= 2 and one.answer == other.answer {
+        neighbours.push(
+          "line {line}: the map on line {above} has the same answer, so put them at least three places apart"
+        )
+      }
+    }
+  }
+
+  (twins + neighbours).first()
+}
+
+test "in any list, the first repeated seed is reported, or else the first kept neighbours' answer" (
+  kept: [OldMap?; 6],
+  has_seed: Bool,
+) with scenarios {
+  reason = first_mistake(kept) else return
+  lines = kept.map(map => if map is some(given) {
+    "\nAnn: {given.level.name} {given.seed}\n"
+  } else {
+    "\nBen: easy\n"
+  })
+
+  with_fixed_luck(
+    () => expect_refusal(lines.join(""), if has_seed { "--seed 2027" } else { "" }, reason)
+  )
+}
+
 test "a list that suits no seed that's tried is refused, until its kept maps go first"
     with scenarios {
   set_time_limit(120s)
