@@ -68,8 +68,11 @@
 - A name may hold invisible joiners and direction marks, since some scripts need them. A tab inside
   a name is a control character, and a colon needs a level after it.
 - A seed on a line may have leading zeros, which the sheets leave out.
-- A list's bad line is reported ahead of its having too many students, and both ahead of a clash.
-  Blank lines count toward a line's number, but not toward a student's place.
+- With or without `--seed`, a list is refused for the first of these: a bad line; too many students;
+  two lines with the same seed, within a second; two kept maps with the same answer, one or two
+  places apart, no slower than making a whole set; any other clash. Both lines of a pair are named,
+  and of several pairs, it's the one whose later line comes first.
+- Blank lines count toward a line's number, but not toward a student's place.
 - Two lines can't give the same seed, even with different levels.
 - The seed is on the student's map, as well as the key.
 - A file that's named is replaced without asking. If `--key` names the file that the map is saved or

@@ -1,6 +1,7 @@
 import ./roster
+import ./seating { Seating }
 
-fn dealt(list: Str) -> List<Handout> { dealing.deal(987654321, roster.parse(list, :easy)) }
+fn dealt(list: Str) -> List<Handout> { dealing.deal(987654321, Seating(roster.parse(list, :easy))) }
 
 // Returns each piece of the text that runs from `start` to `end`, without them.
 fn pieces(text: Str, start: Str, end: Str) -> List<Text> {

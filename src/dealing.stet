@@ -6,37 +6,30 @@ import random
 import ./puzzle { Puzzle }
 import ./roster { Student }
 import ./search { Level, make_puzzle }
+import ./seating { Seating }
 import ./seeds
 
 pub data Handout { student: Student, seed: u32, puzzle: Puzzle }
 
-// Why a student can't keep the map that their line gives.
+// Why a student can't keep their map in this set. `above` is the line of a new map.
 pub type Clash { line: Int, cause: Cause }
-type Cause = sets_seed | same_seed(above: Student) | same_answer(above: Student)
+type Cause = sets_seed | same_seed(above: Int) | same_answer(above: Int)
 
 pub Clash is Shown {
   fn text(self) -> LogLine {
     match @cause {
       :sets_seed => "line {@line}: its seed is the set's too, so try again without --seed"
-      :same_seed(above) if above.seed is none => "line {@line}: the new map for line {above.line} has the same seed, so try again without --seed"
       :same_seed(above) =>
-        "line {@line}: line {above.line} gives the same seed, and no two students may share one"
-      :same_answer(above) if above.seed is none => "line {@line}: the new map for line {above.line} has the same answer, so put the lines with seeds first, or try again without --seed"
-      :same_answer(above) => "line {@line}: the map on line {above.line} has the same answer, so put them at least three places apart"
+        "line {@line}: the new map for line {above} has the same seed, so try again without --seed"
+      :same_answer(above) => "line {@line}: the new map for line {above} has the same answer, so put the lines with seeds first, or try again without --seed"
     }
   }
 }
 
-// Returns whether two lines clash with each other, so that no other set's seed would help.
-pub fn Clash.is_between_kept_maps(self) -> Bool {
-  match @cause {
-    :sets_seed => false
-    :same_seed(above) | :same_answer(above) => above.seed is not none
-  }
-}
-
 // A map that's kept can't be changed, and nor can those above it, so a clash fails the whole set.
-pub fn deal(set_seed: u32, students: [Student]) -> List<Handout> {
+pub fn deal(set_seed: u32, class: Seating) -> List<Handout> {
+  spec students = class.students
+
   // Everyone gets the ordinary map for a seed and their level, in the list's order.
   claim if succeeds { result.size == students.size }
   claim if succeeds {
@@ -94,8 +87,12 @@ pub fn deal(set_seed: u32, students: [Student]) -> List<Handout> {
   claim if fails { students.any(student => student.seed is not none) }
 
   var handouts = List<Handout>(), taken = List<u32>(), letters = List<Char>()
-  for student in students {
+  for place, student in class.students {
     invariant taken == seeds_of(handouts) and letters == letters_of(handouts)
+    invariant every i, seed in taken {
+      seed != set_seed and every j in 0..i { taken[j] != seed }
+    }
+
     invariant every i, seed in taken {
       if students[i].seed is none {
         seed == next_map(set_seed, students[i].level, taken[..i], letters[..i]).0
@@ -103,7 +100,9 @@ pub fn deal(set_seed: u32, students: [Student]) -> List<Handout> {
     }
 
     (seed, puzzle) = if student.seed is some(given) {
-      (given, kept_map(set_seed, student, given, handouts))
+      kept = class.kept[place] else panic("a line with a seed has a kept map")
+      check_kept_map(set_seed, student.line, given, kept, handouts)
+      (given, kept)
     } else {
       next_map(set_seed, student.level, taken, letters)
     }
@@ -116,30 +115,24 @@ pub fn deal(set_seed: u32, students: [Student]) -> List<Handout> {
   handouts
 }
 
-fn kept_map(set_seed: u32, student: Student, seed: u32, above: [Handout]) -> Puzzle {
+fn check_kept_map(set_seed: u32, line: Int, seed: u32, puzzle: Puzzle, above: [Handout]) {
   // It's refused only if handing it out would break a rule.
   claim if fails {
     seed == set_seed
       or above.any(other => other.seed == seed)
-      or above.last_items(2).any(
-        other => other.puzzle.answer().letter == make_puzzle(seed, student.level).answer().letter
-      )
+      or above.last_items(2).any(other => other.puzzle.answer().letter == puzzle.answer().letter)
   }
 
-  line = student.line
   if seed == set_seed { fail Clash { line, cause: :sets_seed } }
   if above.first_where(other => other.seed == seed) is some(twin) {
-    fail Clash { line, cause: :same_seed(twin.student) }
+    fail Clash { line, cause: :same_seed(twin.student.line) }
   }
 
-  puzzle = make_puzzle(seed, student.level)
   for neighbour in above.last_items(2) {
     if neighbour.puzzle.answer().letter == puzzle.answer().letter {
-      fail Clash { line, cause: :same_answer(neighbour.student) }
+      fail Clash { line, cause: :same_answer(neighbour.student.line) }
     }
   }
-
-  puzzle
 }
 
 // Chooses as for a single map, which evens the odds, until one has a new seed and answer. It isn't
@@ -177,15 +170,11 @@ spec fn no_letter_solves_both(one: Puzzle, other: Puzzle) -> Bool {
 }
 
 // Whatever the names are, and whoever comes later, the same levels and given seeds deal alike.
-pub proof fn only_earlier_lines_count(
-  set_seed: u32,
-  one: [Student],
-  other: [Student],
-  place: Size,
-) {
-  require place < one.size, place < other.size
+pub proof fn only_earlier_lines_count(set_seed: u32, one: Seating, other: Seating, place: Size) {
+  require place < one.students.size, place < other.students.size
   require every i in 0..=place {
-    one[i].level == other[i].level and one[i].seed == other[i].seed
+    one.students[i].level == other.students[i].level
+      and one.students[i].seed == other.students[i].seed
   }
 
   claim if deal(set_seed, one) returns first and deal(set_seed, other) returns second {

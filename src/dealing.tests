@@ -9,7 +9,7 @@ fn map_seeds(handouts: [Handout]) -> List<u32> { handouts.map(handout => handout
 
 test "in a full class, seeds all differ, and so do answers one or two places apart" {
   levels = List<Level>.filled_by(200, i => if i % 7 == 3 { :medium } else { :easy })
-  handouts = deal(each(0, 4_294_967_295), class_of(levels))
+  handouts = deal(each(0, 4_294_967_295), Seating(class_of(levels)))
   expect handouts.map(handout => handout.student) == class_of(levels)
   expect Set.of(map_seeds(handouts)).size == 200
 
@@ -18,7 +18,7 @@ test "in a full class, seeds all differ, and so do answers one or two places apa
 }
 
 test "each map is the ordinary one for its seed and level" {
-  for handout in deal(2027, class_of([:hard, :medium, :easy, :medium])) {
+  for handout in deal(2027, Seating(class_of([:hard, :medium, :easy, :medium]))) {
     (dealt, again) = (handout.puzzle, search.make_puzzle(handout.seed, handout.student.level))
     expect again.plan == dealt.plan and again.spots == dealt.spots and again.clues == dealt.clues
   }
@@ -26,10 +26,10 @@ test "each map is the ordinary one for its seed and level" {
 
 test "a corrected name or a latecomer changes nobody's map" (set_seed: u32, late: Level) {
   var students = class_of([:easy, :medium, :easy])
-  before = map_seeds(deal(set_seed, students))
+  before = map_seeds(deal(set_seed, Seating(students)))
   students[1].name = "Anne"
   students.push(Student { name: "Ben", level: late, line: 4 })
-  expect map_seeds(deal(set_seed, students))[..3] == before
+  expect map_seeds(deal(set_seed, Seating(students)))[..3] == before
 }
 
 test "giving any students the seeds that they were dealt changes nobody's map" (
@@ -37,12 +37,12 @@ test "giving any students the seeds that they were dealt changes nobody's map" (
   is_kept: [Bool; 5],
 ) {
   var students = class_of([:easy; 5])
-  before = map_seeds(deal(set_seed, students))
+  before = map_seeds(deal(set_seed, Seating(students)))
   for i in 0..5 {
     if is_kept[i] { students[i].seed = before[i] }
   }
 
-  expect map_seeds(deal(set_seed, students)) == before
+  expect map_seeds(deal(set_seed, Seating(students))) == before
 }
 
 test "a kept map changes none above it, and is refused just if it clashes" (
@@ -50,16 +50,16 @@ test "a kept map changes none above it, and is refused just if it clashes" (
   seed: u32,
 ) {
   var students = class_of([:easy; 6])
-  above = deal(set_seed, students[..3])
+  above = deal(set_seed, Seating(students[..3]))
   students[3].seed = seed
 
   letter = search.make_puzzle(seed, :easy).answer().letter
   if seed == set_seed
       or map_seeds(above).has(seed)
       or above[1..].any(handout => handout.puzzle.answer().letter == letter) {
-    expect deal(set_seed, students) fails Clash { line: 4, .. }
+    expect deal(set_seed, Seating(students)) fails Clash { line: 4, .. }
   } else {
-    handouts = deal(set_seed, students)
+    handouts = deal(set_seed, Seating(students))
     expect map_seeds(handouts)[..4] == map_seeds(above) + [seed]
     expect handouts[4..].all(handout => handout.puzzle.answer().letter != letter)
   }
@@ -67,9 +67,9 @@ test "a kept map changes none above it, and is refused just if it clashes" (
 
 test "a new map gives way to the same one that's kept above it" {
   var students = class_of([:easy; 4])
-  first_choice = deal(7, students)[3].seed
+  first_choice = deal(7, Seating(students))[3].seed
   students[0].seed = first_choice
-  dealt = map_seeds(deal(7, students))
+  dealt = map_seeds(deal(7, Seating(students)))
   expect dealt[0] == first_choice and dealt[3] != first_choice
 }
 
@@ -88,14 +88,14 @@ test "no map has the set's seed" {
 }
 
 test "sets with made-up seeds share no maps" {
-  dealt = List.filled_by(10, i => map_seeds(deal(u32(i), class_of([:easy; 5]))))
+  dealt = List.filled_by(10, i => map_seeds(deal(u32(i), Seating(class_of([:easy; 5])))))
   expect Set.of(dealt.flat_map(each_set => each_set)).size == 50
 }
 
 test "over made-up set seeds, no guess is a good one at any place" {
   set_time_limit(300s)
   students = class_of([:easy, :easy, :medium, :easy])
-  sets = List.filled_by(400, i => deal(u32(i + 1), students))
+  sets = List.filled_by(400, i => deal(u32(i + 1), Seating(students)))
   for place in 0..students.size {
     maps =
       sets.map(set => Solved { spots: set[place].puzzle.spots, answer: set[place].puzzle.answer() })
@@ -107,11 +107,12 @@ test "over made-up set seeds, no guess is a good one at any place" {
 // of ten. The best guess then wins nearly 1.9 times as often as a blind one, so it takes many sets.
 test "between four kept maps, no guess is a good one" {
   set_time_limit(300s)
-  students =
+  class = Seating(
     roster.parse("D: easy 444085\nE: easy 362537\nAnn\nF: easy 563727\nG: easy 764392", :easy)
+  )
   var maps = List<Solved>()
   for set_seed in 1..=3000 {
-    set = deal(u32(set_seed), students) catch _ { continue }
+    set = deal(u32(set_seed), class) catch _ { continue }
     maps.push(Solved { spots: set[2].puzzle.spots, answer: set[2].puzzle.answer() })
   }
 

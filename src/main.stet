@@ -9,8 +9,9 @@ import ./garden { Garden }
 import ./key
 import ./outputs { NotPutBack, Output, SameFile }
 import ./puzzle { Spot }
-import ./roster { Student }
+import ./roster
 import ./search { Level }
+import ./seating { Seating }
 import ./seeds
 import ./sheet
 
@@ -105,7 +106,9 @@ fn run_class(options: Options, list: Path) {
   }
 
   claim before dealing.deal(_, dealt_to) {
-    any roster.parse(_, usual) returned listed { usual == options.level and dealt_to == listed }
+    any roster.parse(_, usual) returned listed {
+      usual == options.level and dealt_to.students == listed
+    }
   }
 
   // Both files are drawn from that set, and the answer list is given the seed that makes it again.
@@ -132,7 +135,8 @@ fn run_class(options: Options, list: Path) {
     fail RefusedList { list, reason: "{e}" }
   }
 
-  (set_seed, handouts) = deal_set(options.seed, students) catch e {
+  class = Seating(students) catch e { fail RefusedList { list, reason: "{e}" } }
+  (set_seed, handouts) = deal_set(options.seed, class) catch e {
     fail RefusedList { list, reason: "{e}" }
   }
 
@@ -147,13 +151,13 @@ fn run_class(options: Options, list: Path) {
 const set_seed_tries = 100
 
 // Returns the set's seed and its maps. Unless a seed is given, it passes over those that clash.
-fn deal_set(given: u32?, students: [Student]) -> (u32, List<Handout>) {
+fn deal_set(given: u32?, class: Seating) -> (u32, List<Handout>) {
   var tries = 0
   loop {
     tries += 1
     set_seed = given else u32(Random.below(seeds.fresh_seeds))
-    handouts = dealing.deal(set_seed, students) catch clash {
-      if given is not none or clash.is_between_kept_maps() or tries == set_seed_tries { fail clash }
+    handouts = dealing.deal(set_seed, class) catch clash {
+      if given is not none or tries == set_seed_tries { fail clash }
       continue
     }
 

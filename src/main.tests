@@ -499,7 +499,7 @@ test "in any list, the first repeated seed is reported, or else the first kept n
 test "a list that suits no seed that's tried is refused, until its kept maps go first"
     with scenarios {
   set_time_limit(120s)
-  last_week = dealing.deal(1, roster.parse(numbered_students(66), :easy))
+  last_week = dealing.deal(1, Seating(roster.parse(numbered_students(66), :easy)))
   kept = last_week.map(handout => "Cara: easy {handout.seed}\n")
   with_fixed_luck(() => {
     write_file("class.txt", kept.map(line => "Ann\nBen\n{line}").join(""))

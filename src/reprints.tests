@@ -7,6 +7,7 @@ import ./geometry { Point }
 import ./puzzle { Puzzle }
 import ./roster { Student }
 import ./search { Level, make_puzzle }
+import ./seating { Seating }
 
 // Returns all that a sheet takes from its puzzle.
 fn described(puzzle: Puzzle) -> Text {
@@ -110,7 +111,7 @@ test "two hundred seeds keep their puzzles on each level" {
 // Returns each student's seed and answer.
 fn dealt(set_seed: u32, levels: [Level]) -> Text {
   class = List.filled_by(levels.size, i => Student { name: "Ann", level: levels[i], line: i + 1 })
-  handouts = dealing.deal(set_seed, class)
+  handouts = dealing.deal(set_seed, Seating(class))
   handouts.map(handout => "{handout.seed} {handout.puzzle.answer().letter}").join(", ")
 }
 
