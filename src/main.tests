@@ -377,13 +377,15 @@ test "a seed with no level, a bad seed or more words make a bad line" with scena
   })
 }
 
+const way_out = "so give this student a separate list, as a new set with its own files. For this list, leaving out --seed changes every map that isn't kept"
+
 // Set 2027 deals Ann 525749 and Ben 73869. Both 73869 on medium and 375 on easy have the answer K.
 test "a kept map that clashes is refused, with both lines and a way out" with scenarios {
   (list, reason) = each(
-    ("Ann\n\nBen: easy 2027", "line 3: its seed is the set's too, so try again without --seed"),
+    ("Ann\n\nBen: easy 2027", "line 3: its seed is the set's too, {way_out}"),
     (
       "\nAnn: hard\nBen\nCara\nDev: easy 525749",
-      "line 5: the new map for line 2 has the same seed, so try again without --seed",
+      "line 5: the new map for line 2 has the same seed, {way_out}",
     ),
     (
       "\nAnn: hard 27\nBen\nCara\nDev: easy 027",
@@ -391,7 +393,11 @@ test "a kept map that clashes is refused, with both lines and a way out" with sc
     ),
     (
       "Ann: hard\n\nBen\nCara: easy 375",
-      "line 4: the new map for line 3 has the same answer, so put the lines with seeds first, or try again without --seed",
+      "line 4: the new map for line 3 has the same answer, {way_out}",
+    ),
+    (
+      "Lee, Ann: Hard\nBen\nCara: easy\nBen\nDev: easy 563727\n",
+      "line 5: the new map for line 4 has the same answer, {way_out}",
     ),
     (
       "Ben: medium 73869\n\nAnn\n\nCara: easy 375",
@@ -496,18 +502,26 @@ test "in any list, the first repeated seed is reported, or else the first kept n
   )
 }
 
-test "a list that suits no seed that's tried is refused, until its kept maps go first"
-    with scenarios {
+test "a list that suits no seed that's tried is refused, and shorter lists aren't" with scenarios {
   set_time_limit(120s)
-  last_week = dealing.deal(1, Seating(roster.parse(numbered_students(66), :easy)))
-  kept = last_week.map(handout => "Cara: easy {handout.seed}\n")
+  lines = every_third_kept(:easy, first: 3, kept: [
+    449554, 170345, 371592, 178465, 943673, 273230, 327949, 334311, 847926, 159453, 874764, 725008,
+    593328, 679330, 101330, 540025, 961136, 135724, 859916, 745116, 748329, 57440, 527363, 121311,
+    853309, 41030, 147470, 834020, 738779, 777943, 428146, 965313, 466694, 582095, 871482, 874503,
+    42694, 304950, 808667, 75990, 590909, 693875, 131274, 619774, 741875, 323223, 642609, 188525,
+    220063, 685683, 617384, 685371, 504845, 360953, 405413, 438466, 613137, 136946, 584133, 773172,
+    936187, 888957, 756266, 258754, 798198, 873540,
+  ])
+  reason = "no set was found to suit the kept maps, so split the class into shorter lists, each with its own files"
   with_fixed_luck(() => {
-    write_file("class.txt", kept.map(line => "Ann\nBen\n{line}").join(""))
-    refused = run_command("{class_command} --level easy")
-    expect refused.exit_code == 2 and refused.stderr.contains("put the lines with seeds first")
-    expect read_file("maps.html") is none and read_file("keys.html") is none
+    expect_refusal(lines.join("\n"), "", reason)
+    for part in lines.chunks(25) {
+      write_file("class.txt", part.join("\n"))
+      expect run_command(class_command) == CommandResult {}
+    }
 
-    write_file("class.txt", kept.join("") + "Ann\nBen\n".repeat(66))
-    expect run_command("{class_command} --level easy") == CommandResult {}
+    // New maps give way to kept ones above them, however many there are.
+    write_file("class.txt", lines.sorted_by(line => line.ends_with("easy")).join("\n"))
+    expect run_command(class_command) == CommandResult {}
   })
 }
