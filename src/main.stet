@@ -152,6 +152,9 @@ const set_seed_tries = 100
 
 // Returns the set's seed and its maps. Unless a seed is given, it passes over those that clash.
 fn deal_set(given: u32?, class: Seating) -> (u32, List<Handout>) {
+  // A clash is with one set's seed, so it only means something to a user who gave that seed.
+  claim if fails { (fails dealing.Clash) == (given is not none) }
+
   var tries = 0
   loop {
     tries += 1

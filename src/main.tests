@@ -407,6 +407,32 @@ test "a kept map that clashes is refused, with both lines and a way out" with sc
   with_tool(() => expect_refusal(list, "--seed 2027", reason))
 }
 
+test "a latecomer who clashes is told of a way out that changes nobody else's map" (
+  set_seed: u32,
+  other: u32,
+) with scenarios {
+  with_fixed_luck(() => {
+    list = "Ann: easy\nBen: easy\n"
+    write_file("class.txt", list)
+    expect run_command("{class_command} --seed {set_seed}") == CommandResult {}
+    handed_out = saved_set()
+
+    // The set's seed, each map's, and one that may have a neighbour's answer.
+    taken = texts_after(handed_out.0, ">Seed ").map(edition => copy edition.cut(',').0)
+    for seed in taken + ["{set_seed}", "{other}"] {
+      write_file("class.txt", "{list}Cara: easy {seed}\n")
+      ended = run_command("--class class.txt --seed {set_seed} --key joined.html")
+      if ended.exit_code == 0 { continue }
+
+      expect ended.stderr.contains(": line 3: ") and ended.stderr.ends_with("{way_out}\n")
+      write_file("late.txt", "Cara: easy {seed}\n")
+      late = run_command("--class late.txt --key late.html")
+      expect late.exit_code == 0 and late.stdout.contains(">Seed {seed}, easy<")
+      expect saved_set() == handed_out
+    }
+  })
+}
+
 // About half of all set seeds would deal Ann, Ben, Eve or Finn the answer of a kept map below.
 test "without --seed, it picks one that suits the kept maps, and shows it" with scenarios {
   with_fixed_luck(() => {
