@@ -72,6 +72,8 @@
   two lines with the same seed, within a second; two kept maps with the same answer, one or two
   places apart, no slower than making a whole set; any other clash. Both lines of a pair are named,
   and of several pairs, it's the one whose later line comes first.
+- No advice may undo the seating by putting kept maps first, and a refusal mentions `--seed` only if
+  it was given.
 - Blank lines count toward a line's number, but not toward a student's place.
 - Two lines can't give the same seed, even with different levels.
 - The seed is on the student's map, as well as the key.

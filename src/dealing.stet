@@ -17,12 +17,13 @@ type Cause = sets_seed | same_seed(above: Int) | same_answer(above: Int)
 
 pub Clash is Shown {
   fn text(self) -> LogLine {
-    match @cause {
-      :sets_seed => "line {@line}: its seed is the set's too, so try again without --seed"
-      :same_seed(above) =>
-        "line {@line}: the new map for line {above} has the same seed, so try again without --seed"
-      :same_answer(above) => "line {@line}: the new map for line {above} has the same answer, so put the lines with seeds first, or try again without --seed"
+    cause: LogLine = match @cause {
+      :sets_seed => "its seed is the set's too"
+      :same_seed(above) => "the new map for line {above} has the same seed"
+      :same_answer(above) => "the new map for line {above} has the same answer"
     }
+
+    "line {@line}: {cause}, so give this student a separate list, as a new set with its own files. For this list, leaving out --seed changes every map that isn't kept"
   }
 }
 

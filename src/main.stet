@@ -150,6 +150,14 @@ fn run_class(options: Options, list: Path) {
 // many kept maps among new ones, so the search has to end.
 const set_seed_tries = 100
 
+type NoSetFound {}
+
+NoSetFound is Shown {
+  fn text(self) -> LogLine {
+    "no set was found to suit the kept maps, so split the class into shorter lists, each with its own files"
+  }
+}
+
 // Returns the set's seed and its maps. Unless a seed is given, it passes over those that clash.
 fn deal_set(given: u32?, class: Seating) -> (u32, List<Handout>) {
   // A clash is with one set's seed, so it only means something to a user who gave that seed.
@@ -160,7 +168,8 @@ fn deal_set(given: u32?, class: Seating) -> (u32, List<Handout>) {
     tries += 1
     set_seed = given else u32(Random.below(seeds.fresh_seeds))
     handouts = dealing.deal(set_seed, class) catch clash {
-      if given is not none or tries == set_seed_tries { fail clash }
+      if given is not none { fail clash }
+      if tries == set_seed_tries { fail NoSetFound {} }
       continue
     }
 

@@ -545,9 +545,15 @@ test "a list that suits no seed that's tried is refused, and shorter lists aren'
       write_file("class.txt", part.join("\n"))
       expect run_command(class_command) == CommandResult {}
     }
+  })
+}
 
-    // New maps give way to kept ones above them, however many there are.
-    write_file("class.txt", lines.sorted_by(line => line.ends_with("easy")).join("\n"))
-    expect run_command(class_command) == CommandResult {}
+test "new maps give way to kept ones above them, however many there are" with scenarios {
+  set_time_limit(120s)
+  last_week = dealing.deal(1, Seating(roster.parse(numbered_students(66), :easy)))
+  kept = last_week.map(handout => "Cara: easy {handout.seed}\n")
+  with_fixed_luck(() => {
+    write_file("class.txt", kept.join("") + "Ann\nBen\n".repeat(66))
+    expect run_command("{class_command} --level easy") == CommandResult {}
   })
 }
