@@ -19,6 +19,8 @@ import xml.etree.ElementTree as ElementTree
 # The next three have a short arm of a quarter turn, with little room for its number.
 # The three after those have a spot that a wide path would put in doubt.
 SEEDS = [*range(100), 1266, 2102, 412389, 871616, 947647, 924332, 235664, 403052, 2**32 - 1]
+# On medium, or on easy for the last, a line cuts off a corner that has a spot beside it.
+SEEDS += [426400, 876398, 428843, 220356, 346892]
 BASICS = ["circle", "bisector", "parallel"]
 LEVELS = {
     "easy": (BASICS, "ABCDEFGHJK"),
