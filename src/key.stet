@@ -3,8 +3,8 @@ import markup
 import ./clues { Clue }
 import ./constructions { curves }
 import ./garden
-import ./geometry { millimetre }
-import ./pen { Vector, ink }
+import ./numbering
+import ./pen { ink }
 import ./pictures
 import ./puzzle { Puzzle }
 import ./scenery
@@ -80,40 +80,9 @@ fn drawn_marks(clues: [Clue]) -> List<Html> {
   drawn
 }
 
-// Numbers each curve at the point that's furthest from everything else.
 fn badges(puzzle: Puzzle) -> List<Html> {
-  var taken = scenery.busy_places(puzzle.plan, puzzle.spots), drawn = List<Html>()
-  for mark in puzzle.clues.flat_map(constructions.marks) {
-    if mark is :arc(arc) { taken.push(arc.through) }
-  }
-
-  for i, clue in puzzle.clues {
-    other_lines = puzzle.clues
-      .filter(other => other != clue)
-      .flat_map(curves)
-      .flat_map(curve => curve.samples())
-    for curve in curves(clue) {
-      // A curve that only clips a corner has no room for a number.
-      place = curve.samples().max_by(point => suitability(point, taken, other_lines)) else continue
-      drawn.push(scenery.placed(place, sheet.badge(i, colours[i])))
-      taken.push(place)
-    }
-  }
-
-  drawn
-}
-
-// From this far, a number can't hide what's at a busy place.
-const badge_clearance = F64(6 * millimetre)
-
-// Hiding nothing comes before keeping away from the other lines.
-fn suitability(point: Vector, taken: [Vector], other_lines: [Vector]) -> (F64, F64) {
-  gap = room(point, taken)
-  (min(gap, badge_clearance), min(gap, 2.0 * room(point, other_lines)))
-}
-
-fn room(point: Vector, others: [Vector]) -> F64 {
-  others.map(other => point.distance(other)).min() else F64.infinity()
+  numbering.numbers(puzzle)
+    .map(number => scenery.placed(number.at, sheet.badge(number.clue, colours[number.clue])))
 }
 
 // Lists the clues, each with the spots that it's the first to rule out.
