@@ -31,8 +31,8 @@ pub fn Curve.outline(self) -> Text {
   }
 }
 
-// Returns points that are spread along the curve, away from the garden's edges.
-pub fn Curve.samples(self) -> List<Vector> {
+// Returns points that are spread along the curve, more than `inset` from the garden's edges.
+pub fn Curve.samples(self, inset: F64 = 30.0) -> List<Vector> {
   count = 90
   points = List.filled_by(count, i => {
     fraction = F64(i) / F64(count)
@@ -44,8 +44,8 @@ pub fn Curve.samples(self) -> List<Vector> {
   })
 
   points.filter(
-    point => 30.0 < point.x < F64(garden.width) - 30.0
-      and 30.0 < point.y < F64(garden.height) - 30.0
+    point => inset < point.x < F64(garden.width) - inset
+      and inset < point.y < F64(garden.height) - inset
   )
 }
 

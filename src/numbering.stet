@@ -1,5 +1,5 @@
 // Decides where on the key each line gets its clue's number.
-import ./constructions { curves }
+import ./constructions { Curve, curves }
 import ./geometry { Point, millimetre }
 import ./pen { Vector }
 import ./puzzle { Puzzle }
@@ -10,13 +10,7 @@ pub data Number { clue: Int, at: Vector }
 
 // Numbers each curve at the point that's furthest from everything else.
 pub fn numbers(puzzle: Puzzle) -> List<Number> {
-  // A number never hides a dot, a cross, a letter or another number.
-  claim every number in result { hides_no_mark(number.at.rounded(), puzzle) }
-  claim every i, number in result {
-    every j in 0..i {
-      not number.at.rounded().is_within(2 * 27, result[j].at.rounded())
-    }
-  }
+  claim hide_nothing(result, puzzle)
 
   var taken = scenery.busy_places(puzzle.plan, puzzle.spots), placed = List<Number>()
   for mark in puzzle.clues.flat_map(constructions.marks) {
@@ -24,13 +18,17 @@ pub fn numbers(puzzle: Puzzle) -> List<Number> {
   }
 
   for i, clue in puzzle.clues {
+    invariant hide_nothing(placed, puzzle)
+
     other_lines = puzzle.clues
       .filter(other => other != clue)
       .flat_map(curves)
       .flat_map(curve => curve.samples())
     for curve in curves(clue) {
-      // A curve that only clips a corner has no room for a number.
-      place = curve.samples().max_by(point => suitability(point, taken, other_lines)) else continue
+      invariant hide_nothing(placed, puzzle)
+
+      free = free_places(curve, puzzle, placed)
+      place = free.max_by(point => suitability(point, taken, other_lines)) else continue
       placed.push(Number { clue: i, at: place })
       taken.push(place)
     }
@@ -39,10 +37,63 @@ pub fn numbers(puzzle: Puzzle) -> List<Number> {
   placed
 }
 
-// From this far, a number can't hide what's at a busy place.
+// That's with the disc's rim, and a little for rounding its middle.
+const disc_radius = 27
+
+// Returns places on the curve where a number would hide nothing.
+fn free_places(curve: Curve, puzzle: Puzzle, placed: [Number]) -> List<Vector> {
+  claim every place in result {
+    hides_no_mark(place.rounded(), puzzle) and hides_no_number(place.rounded(), placed)
+  }
+
+  // A curve that only clips a corner has no room for a number.
+  inner = curve.samples()
+  if inner.is_empty() { return [] }
+
+  free = inner.filter(place => is_free(place.rounded(), puzzle, placed))
+  if not free.is_empty() { return free }
+
+  // A short one may have room only where the disc overhangs the garden's edge.
+  curve.samples(inset: 0.0).filter(place => is_free(place.rounded(), puzzle, placed))
+}
+
+fn is_free(disc: Point, puzzle: Puzzle, placed: [Number]) -> Bool {
+  claim if result {
+    hides_no_mark(disc, puzzle) and hides_no_number(disc, placed)
+  }
+
+  puzzle.spots.all(
+    spot => is_off(disc, scenery.cross_bounds, spot.at)
+      and is_off(disc, scenery.letter_bounds, spot.at)
+  )
+    and puzzle.plan.landmarks.all(landmark => is_off(disc, scenery.dot_bounds, landmark.at))
+    and placed.all(other => not disc.is_within(2 * disc_radius, other.at.rounded()))
+}
+
+fn is_off(disc: Point, bounds: scenery.Bounds, mark: Point) -> Bool {
+  claim if result {
+    every east in mark.x + bounds.left - disc.x..=mark.x + bounds.right - disc.x {
+      every south in mark.y + bounds.top - disc.y..=mark.y + bounds.bottom - disc.y {
+        east * east + south * south > 27 * 27
+      }
+    }
+  }
+
+  (x, y) = (mark.x - disc.x, mark.y - disc.y)
+  least_square(x + bounds.left, x + bounds.right) + least_square(y + bounds.top, y + bounds.bottom)
+    > disc_radius * disc_radius
+}
+
+fn least_square(low: Int, high: Int) -> Int {
+  claim every n in low..=high { n * n >= result }
+
+  if low > 0 { low * low } else if high < 0 { high * high } else { 0 }
+}
+
+// From this far, a number doesn't crowd what's at a busy place.
 const badge_clearance = F64(6 * millimetre)
 
-// Hiding nothing comes before keeping away from the other lines.
+// Crowding nothing comes before keeping away from the other lines.
 fn suitability(point: Vector, taken: [Vector], other_lines: [Vector]) -> (F64, F64) {
   gap = room(point, taken)
   (min(gap, badge_clearance), min(gap, 2.0 * room(point, other_lines)))
@@ -50,6 +101,17 @@ fn suitability(point: Vector, taken: [Vector], other_lines: [Vector]) -> (F64, F
 
 fn room(point: Vector, others: [Vector]) -> F64 {
   others.map(other => point.distance(other)).min() else F64.infinity()
+}
+
+// No number hides a dot, a cross, a letter or another number.
+spec fn hide_nothing(placed: [Number], puzzle: Puzzle) -> Bool {
+  every i, number in placed {
+    hides_no_mark(number.at.rounded(), puzzle) and hides_no_number(number.at.rounded(), placed[..i])
+  }
+}
+
+spec fn hides_no_number(disc: Point, others: [Number]) -> Bool {
+  every other in others { not disc.is_within(2 * 27, other.at.rounded()) }
 }
 
 // The boxes hold a cross, the widest letter in a wide font, and a dot, as scenery.stet draws them.

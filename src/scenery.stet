@@ -32,6 +32,15 @@ pub fn spot(marked: Spot, colour: Str) -> Html {
     """
 }
 
+// How far a mark reaches from its spot or landmark.
+pub data Bounds { left: Int, right: Int, top: Int, bottom: Int }
+
+pub const cross_bounds = Bounds { left: -14, right: 14, top: -14, bottom: 14 }
+pub const dot_bounds = Bounds { left: -8, right: 8, top: -8, bottom: 8 }
+
+// This has room for an M, and the tail of a Q, in a wide font.
+pub const letter_bounds = Bounds { left: 10, right: 50, top: -36, bottom: 0 }
+
 // Returns points that between them cover the pictures, their dots, the names and the spots.
 pub fn busy_places(plan: Garden, spots: [Spot]) -> List<Vector> {
   var places = spots.map(marked => Vector.of(marked.at).plus(Vector { x: 15.0, y: -10.0 }))

@@ -1,5 +1,5 @@
 #!/usr/bin/env python3
-"""Opens a class's files in Chromium, measures the names, and prints on A4 and US Letter."""
+"""Opens a class's files in Chromium, measures names and letters, and prints on A4 and US Letter."""
 import base64
 import json
 import os
@@ -162,6 +162,38 @@ def check_keys_look_the_same(browser):
         assert browser.picture() == alone, f"key {i + 1} doesn't look like its map's own"
 
 
+# For each disc and each cross or letter: the gap between them, going by the letter's real outline.
+GAPS = """[...document.querySelectorAll('svg')].flatMap(sheet => {
+    const pen = new OffscreenCanvas(1, 1).getContext('2d')
+    const box = mark => {
+        if (mark.tagName == 'path') {
+            const { x, y, width, height } = mark.getBBox(), rim = mark.getAttribute('stroke-width') / 2
+            return [x - rim, y - rim, x + width + rim, y + height + rim]
+        }
+        Object.assign(pen, { font: getComputedStyle(mark).font, textAlign: 'center' })
+        const ink = pen.measureText(mark.textContent), y = +mark.getAttribute('y')
+        return [-ink.actualBoundingBoxLeft, y - ink.actualBoundingBoxAscent,
+            ink.actualBoundingBoxRight, y + ink.actualBoundingBoxDescent]
+    }
+    const marks = [...sheet.querySelectorAll('.spot path, .spot .name')]
+    return [...sheet.querySelectorAll('.garden circle:has(+ text)')].flatMap(disc => marks.map(mark => {
+        const { e: x, f: y } = mark.getCTM().inverse().multiply(disc.getCTM())
+        const [left, top, right, bottom] = box(mark)
+        return Math.hypot(Math.max(left - x, 0, x - right), Math.max(top - y, 0, y - bottom))
+            - disc.getAttribute('r') - disc.getAttribute('stroke-width') / 2
+    }))
+})"""
+
+
+def check_marks_are_whole(browser):
+    browser.open("keys.html")
+    for font in ["", "DejaVu Serif"]:
+        browser.evaluate(
+            f"document.querySelectorAll('svg').forEach(s => s.style.fontFamily = '{font}')"
+        )
+        assert min(browser.evaluate(GAPS)) > 0, f"a number hides a mark {font}"
+
+
 chromium = shutil.which("chromium")
 if not chromium:
     Path(os.environ["SKIP_FILE"]).write_text("Chromium isn't installed")
@@ -177,5 +209,10 @@ try:
     make_set(f"{name}: hard" for name in NAMES)
     check_names(browser)
     check_keys_look_the_same(browser)
+
+    # Each of these has a short line with a spot beside it.
+    for edition in ["medium 426400", "medium 876398", "medium 428843", "medium 220356", "easy 346892"]:
+        make_set([f"Ann: {edition}"])
+        check_marks_are_whole(browser)
 finally:
     browser.close()
