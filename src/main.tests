@@ -377,6 +377,13 @@ test "a seed with no level, a bad seed or more words make a bad line" with scena
   })
 }
 
+test "a line that only looks blank is a bad line" with scenarios {
+  list = "Ann\n \t\n{each("\u{a0}", "\u{200b}", "\u{3000}", "\u{a0}\u{200b}")}\nBen\n"
+  reason =
+    "line 3: this name is invisible, so type one in. Removing the line can change the maps below it"
+  with_tool(() => expect_refusal(list, "--seed 2027", reason))
+}
+
 const way_out = "so give this student a separate list, as a new set with its own files. For this list, leaving out --seed changes every map that isn't kept"
 
 // Set 2027 deals Ann 525749 and Ben 73869. Both 73869 on medium and 375 on easy have the answer K.
