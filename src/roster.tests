@@ -39,6 +39,31 @@ test "a name may hold the invisible joiners that its script needs" {
   expect parse("علی\u{200c}رضا", :easy) == [student("علی\u{200c}رضا", :easy)]
 }
 
+// Every separator and format character in Unicode, but the ordinary space.
+fn invisible_characters() -> List<Char> {
+  var found = List<Char>()
+  for code in 0x21..0x110000 {
+    if Char.of(u32(code)) is some(c) and unicode.category(c).label is "Zs" | "Zl" | "Zp" | "Cf" {
+      found.push(c)
+    }
+  }
+
+  found
+}
+
+test "separators and format characters make a name only beside something else" {
+  invisible = invisible_characters()
+  expect invisible.size > 180
+  for i, c in invisible {
+    for name in ["{c}", "{c} {invisible[i / 2]}{invisible[invisible.size - 1 - i]}"] {
+      for rest in ["", ": hard", " : easy 27"] {
+        expect parse("Ann\n{name}{rest}\nBen", :easy) fails BadList.line(2, _)
+        expect parse("Ann\n{name}王{name}{rest}", :easy)[1].name == "{name}王{name}"
+      }
+    }
+  }
+}
+
 test "the first bad line is given by its number in the file" {
   (line, problem) = each(
     ("Ben: hrad", Problem.unknown_level),
