@@ -65,8 +65,10 @@
 - The answer list has 35 students to a page, and each page has the set's seed.
 - A seed, or a set's seed, is from 0 to 4,294,967,295. One that the program chooses is below a
   million. No map in a set has the set's seed as its own.
-- A name may hold invisible joiners and direction marks, since some scripts need them. A tab inside
-  a name is a control character, and a colon needs a level after it.
+- A name may hold invisible joiners and direction marks, since some scripts need them. But one of
+  only Unicode separators and format characters makes a bad line, which is never skipped. A line of
+  ordinary spaces and tabs is blank.
+- A tab inside a name is a control character, and a colon needs a level after it.
 - A seed on a line may have leading zeros, which the sheets leave out.
 - With or without `--seed`, a list is refused for the first of these: a bad line; too many students;
   two lines with the same seed, within a second; two kept maps with the same answer, one or two

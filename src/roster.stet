@@ -13,6 +13,7 @@ pub table Problem | message: LogLine {
   not_utf8        | "it isn't UTF-8 text"
   name_length     | "a name has 1 to 40 characters"
   control         | "a name can't hold a tab or another control character"
+  invisible       | "this name is invisible, so type one in. Removing the line can change the maps below it"
   unknown_level   | "a colon has to be followed by easy, medium or hard"
   bad_seed        | "a level can only be followed by a seed, in digits, from 0 to 4294967295"
 }
@@ -53,6 +54,7 @@ fn parse_line(line: [u8], number: Int, usual: Level) -> Student {
   name = padded.trim_chars(padding)
   if name.char_list().any(c => unicode.category(c) is :control) { fail Problem.control }
   if not (1 <= unicode.grapheme_count(name) <= max_name_characters) { fail Problem.name_length }
+  if name.char_list().all(is_invisible) { fail Problem.invisible }
 
   choice = after_colon else return Student { name, level: usual, line: number }
   words = choice.split_in(padding).filter(word => not word.is_empty())
@@ -63,6 +65,10 @@ fn parse_line(line: [u8], number: Int, usual: Level) -> Student {
   [_, digits] = words else fail Problem.bad_seed
   seed = parse_seed(digits) else fail Problem.bad_seed
   Student { name, level, seed, line: number }
+}
+
+fn is_invisible(c: Char) -> Bool {
+  unicode.category(c) is :space_separator | :line_separator | :paragraph_separator | :format
 }
 
 fn parse_seed(digits: Str) -> u32? { u32.of(try digits.to_u64()) }
