@@ -1,13 +1,9 @@
 # Notes
 
 ## Open questions
-- What if a kept map, one whose seed is on its line, has the same answer as a map one or two places
-  above, or the same seed as any above or as the set? Neither map may change (rules 11 and 13), and
-  the set would break rule 6 or 10. So the list is refused: the program exits with 2 and gives the
-  lines. Would the owner rather have a picked map above give way, or allow the clash?
-- Without `--seed`, the program tries up to 100 set seeds for one with no clash. That's nearly
-  always enough for a class of 30, but may not be for a long list with 20 or more kept maps among new
-  ones. Is it all right to refuse those? Kept maps at the top of a list never clash with new ones.
+- A few characters look blank but are neither separators nor format characters, such as the Hangul
+  filler (U+3164), the blank Braille cell (U+2800) and a lone variation selector. A name of just those
+  is accepted. Should it be refused too?
 
 ## Rules that must always hold
 1. Exactly one marked spot fits all the clues, and it's the one that the key names.
@@ -16,10 +12,12 @@
    3 mm, plus 2° for a bisector, a perpendicular or a quarter turn.
 4. A yard in a clue is a yard on the scale bar, on the map and on the key.
 5. The key's lines are the clues' boundaries, and it shades just the ground that fits every clue.
-6. The student's map doesn't give the answer away. When the program picks the seed, no letter and no
-   guess such as "the spot nearest the middle" wins more than twice as often as a blind guess, on
-   the sheets that it really writes. In a class's set, that holds at every place whose line gives no
-   seed, even if the set's seed is made up. The file of maps holds no answer, and not the set's seed.
+6. The student's map doesn't give the answer away. When the program picks the seed, none of these
+   guesses wins more than twice as often as a blind one, on the sheets that it really writes: a
+   letter, or one place when the spots are ranked from the north, the middle or the edge, or by
+   loneliness. Other guesses may, since old sets outrank better odds. In a class's set, that holds at
+   every place whose line gives no seed, even beside kept maps or if the set's seed is made up. The
+   file of maps holds no answer, and not the set's seed.
 7. The same seed and level always give the same map, so a key that's made today marks a map that was
    printed earlier. "The same map" means the same garden, dots, black lines, spots, letters, clues
    and answer. Pictures may change. Old seeds keep their maps, though made-up ones favour the
@@ -34,8 +32,9 @@
     depends only on the set's seed, and the levels and given seeds down to their place. Its own seed
     and level make it again.
 12. No output replaces the class list, and a run whose list is refused writes nothing.
-13. A student whose line gives a seed is never handed a different map.
-14. A list that gives no seeds makes the same set as it did before lines could give them.
+13. A student whose line gives a seed is never handed a different map. A list with a clash is
+    refused.
+14. Every set that's still accepted has the same maps as it did in earlier versions.
 15. A key that can't be saved never costs the old maps. If either output can't be written, the
     program exits with 1, and each ordinary file that `-o` or `--key` names is as it was, or still
     absent. README.md gives the limits.

@@ -103,19 +103,26 @@ test "over made-up set seeds, no guess is a good one at any place" {
   }
 }
 
-// This is the worst case that was found: the neighbours hold D, E, F and G, which leaves six spots
-// of ten. The best guess then wins nearly 1.9 times as often as a blind one, so it takes many sets.
+// The first is the worst case that was found: the neighbours hold D, E, F and G, which leaves six
+// spots of ten. The best guess then wins nearly 1.9 times as often as a blind one, so it takes many
+// sets.
 test "between four kept maps, no guess is a good one" {
   set_time_limit(300s)
-  class = Seating(
-    roster.parse("D: easy 444085\nE: easy 362537\nAnn\nF: easy 563727\nG: easy 764392", :easy)
+  (list, sets, letters_left) = each(
+    ("D: easy 444085\nE: easy 362537\nAnn\nF: easy 563727\nG: easy 764392", 3000, "ABCHJK"),
+    (
+      "H: medium 839128\nJ: medium 705738\nAnn: medium\nG: medium 698323\nK: medium 448236",
+      1500,
+      "ABCDEFLMNPQ",
+    ),
   )
+  class = Seating(roster.parse(list, :easy))
   var maps = List<Solved>()
-  for set_seed in 1..=3000 {
+  for set_seed in 1..=sets {
     set = deal(u32(set_seed), class) catch _ { continue }
     maps.push(Solved { spots: set[2].puzzle.spots, answer: set[2].puzzle.answer() })
   }
 
-  expect Set.of(maps.map(map => map.answer.letter)) == Set.of("ABCHJK".char_list())
+  expect Set.of(maps.map(map => map.answer.letter)) == Set.of(letters_left.char_list())
   expect good_guesses(maps) == []
 }
