@@ -117,6 +117,13 @@ pub fn deal(set_seed: u32, class: Seating) -> List<Handout> {
 }
 
 fn check_kept_map(set_seed: u32, line: Int, seed: u32, puzzle: Puzzle, above: [Handout]) {
+  claim if succeeds { seed != set_seed and not seeds_of(above).has(seed) }
+  claim if succeeds {
+    every j in max(above.size - 2, 0)..above.size {
+      above[j].puzzle.answer().letter != puzzle.answer().letter
+    }
+  }
+
   // It's refused only if handing it out would break a rule.
   claim if fails {
     seed == set_seed

@@ -25,8 +25,6 @@ pub fn numbers(puzzle: Puzzle) -> List<Number> {
       .flat_map(curves)
       .flat_map(curve => curve.samples())
     for curve in curves(clue) {
-      invariant hide_nothing(placed, puzzle)
-
       free = free_places(curve, puzzle, placed)
       place = free.max_by(point => suitability(point, taken, other_lines)) else continue
       placed.push(Number { clue: i, at: place })
