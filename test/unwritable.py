@@ -59,3 +59,12 @@ subprocess.run([*COMMAND, "-o", "/dev/null", "--key", "key.svg"], check=True)
 for good, size in itertools.product(FILES, [1000, Path("key.svg").stat().st_size - 1]):
     check(["-o", good, "--key", "large"], preexec_fn=size_limit(size))
     check(["-o", "large", "--key", good], preexec_fn=size_limit(size))
+
+# A run that fails doesn't undo another's, which saved the same file while it waited on a full pipe.
+Path("class.txt").write_text("Ann\n" * 100)
+options = ["--class", "class.txt", "-o", "old", "--key", "/dev/stdout"]
+with subprocess.Popen([*COMMAND, *options], stdout=subprocess.PIPE) as waiting:
+    waiting.stdout.read(1)
+    subprocess.run([*COMMAND, "-o", "old", "--key", "key.svg"], check=True)
+    saved = Path("old").read_bytes()
+assert waiting.returncode == 1 and Path("old").read_bytes() == saved
