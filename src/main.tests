@@ -1,5 +1,7 @@
 // These tests run the real main on a simulated machine.
 import clock { FakeRandom }
+import codec
+import sha256
 import server/scenarios { CommandResult, main_host, read_file, run_command, write_file }
 import ./guesses { Solved, good_guesses }
 import ./samples { at }
@@ -80,6 +82,20 @@ test "a key marks a map that was printed before the pictures changed" with scena
   with_tool(() => {
     expect run_command("{options} -o map.svg --key key.svg") == CommandResult {}
     expect read_file("key.svg") is some(saved) and saved.contains(">Key: the bone is at {letter}<")
+  })
+}
+
+// Unlike the values in reprints.tests, these may change, but only when a drawing is meant to.
+test "a map, a key and a set's keys are the same, byte for byte" with scenarios {
+  (options, fingerprint) = each(
+    ("--level easy --seed 2027 -o sheet", "246d14b8b9bab4d5"),
+    ("--level medium --seed 876398 -o map.svg --key sheet", "3c933c00c4e1098d"),
+    ("--class class.txt --seed 2027 -o maps.html --key sheet", "0ba1dff23d2754f1"),
+  )
+  with_tool(() => {
+    write_file("class.txt", "Ben: hard 403052\nAnn\n")
+    expect run_command(options) == CommandResult {}
+    expect read_file("sheet") is some(saved) and codec.hex(sha256.sha256(saved)[..8]) == fingerprint
   })
 }
 
@@ -219,6 +235,7 @@ test "a list that's missing or bad is named, and nothing is written" with scenar
     (none, 1, "\"class.txt\": no such file or folder"),
     ("", 2, "class.txt: a list has 1 to 200 students, and this has 0"),
     (numbered_students(201), 2, "class.txt: a list has 1 to 200 students, and this has 201"),
+    ("{"W".repeat(40)}\n{"W".repeat(41)}\n", 2, "class.txt: line 2: a name has 1 to 40 characters"),
     (
       "Ann\n\nBen: hrad\nCara\n",
       2,
@@ -384,12 +401,26 @@ test "a line that only looks blank is a bad line" with scenarios {
   with_tool(() => expect_refusal(list, "--seed 2027", reason))
 }
 
+test "a name that looks blank is accepted, if it's not a separator or a format character"
+    with scenarios {
+  name = each("\u{3164}", "\u{2800}", "\u{fe0f}")
+  with_tool(() => {
+    write_file("class.txt", "Ann\n{name}\nBen\n")
+    expect run_command("{class_command} --seed 2027") == CommandResult {}
+    expect texts_after(saved_set().0, ">Name: ") == ["Ann", name, "Ben"]
+  })
+}
+
 const way_out = "so give this student a separate list, as a new set with its own files. For this list, leaving out --seed changes every map that isn't kept"
 
 // Set 2027 deals Ann 525749 and Ben 73869. Both 73869 on medium and 375 on easy have the answer K.
 test "a kept map that clashes is refused, with both lines and a way out" with scenarios {
   (list, reason) = each(
     ("Ann\n\nBen: easy 2027", "line 3: its seed is the set's too, {way_out}"),
+    (
+      "Ann: hard\nBen\nCara\nDev: easy 525749\n",
+      "line 4: the new map for line 1 has the same seed, {way_out}",
+    ),
     (
       "\nAnn: hard\nBen\nCara\nDev: easy 525749",
       "line 5: the new map for line 2 has the same seed, {way_out}",
