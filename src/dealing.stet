@@ -3,6 +3,7 @@
 // A lost set is made again from its seed, so a change to what's drawn from the generator, here or
 // in seeds.choose, would part printed sets from their keys.
 import random
+import ./clashes { Clash, neighbour_reach }
 import ./puzzle { Puzzle }
 import ./roster { Student }
 import ./search { Level, make_puzzle }
@@ -10,22 +11,6 @@ import ./seating { Seating }
 import ./seeds
 
 pub data Handout { student: Student, seed: u32, puzzle: Puzzle }
-
-// Why a student can't keep their map in this set. `above` is the line of a new map.
-pub type Clash { line: Int, cause: Cause }
-type Cause = sets_seed | same_seed(above: Int) | same_answer(above: Int)
-
-pub Clash is Shown {
-  fn text(self) -> LogLine {
-    cause: LogLine = match @cause {
-      :sets_seed => "its seed is the set's too"
-      :same_seed(above) => "the new map for line {above} has the same seed"
-      :same_answer(above) => "the new map for line {above} has the same answer"
-    }
-
-    "line {@line}: {cause}, so give this student a separate list, as a new set with its own files. For this list, leaving out --seed changes every map that isn't kept"
-  }
-}
 
 // A map that's kept can't be changed, and nor can those above it, so a clash fails the whole set.
 pub fn deal(set_seed: u32, class: Seating) -> List<Handout> {
@@ -131,14 +116,14 @@ fn check_kept_map(set_seed: u32, line: Int, seed: u32, puzzle: Puzzle, above: [H
       or above.last_items(2).any(other => other.puzzle.answer().letter == puzzle.answer().letter)
   }
 
-  if seed == set_seed { fail Clash { line, cause: :sets_seed } }
+  if seed == set_seed { fail Clash { line, cause: :seed_of_set } }
   if above.first_where(other => other.seed == seed) is some(twin) {
-    fail Clash { line, cause: :same_seed(twin.student.line) }
+    fail Clash { line, cause: :seed_of_new_map(twin.student.line) }
   }
 
-  for neighbour in above.last_items(2) {
+  for neighbour in above.last_items(neighbour_reach) {
     if neighbour.puzzle.answer().letter == puzzle.answer().letter {
-      fail Clash { line, cause: :same_answer(neighbour.student.line) }
+      fail Clash { line, cause: :answer_of_new_map(neighbour.student.line) }
     }
   }
 }
@@ -156,7 +141,9 @@ fn next_map(set_seed: u32, level: Level, taken: [u32], letters: [Char]) -> (u32,
 
     // A map's seed is printed on it, and the set's mustn't be.
     is_new = seed != set_seed and not taken.has(seed)
-    if is_new and not letters.last_items(2).has(puzzle.answer().letter) { return (seed, puzzle) }
+    if is_new and not letters.last_items(neighbour_reach).has(puzzle.answer().letter) {
+      return (seed, puzzle)
+    }
   }
 }
 

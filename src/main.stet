@@ -3,6 +3,7 @@ import cli
 import io
 import random
 import ./booklets
+import ./clashes { Clash }
 import ./clues { Clue }
 import ./dealing { Handout }
 import ./garden { Garden }
@@ -161,7 +162,7 @@ NoSetFound is Shown {
 // Returns the set's seed and its maps. Unless a seed is given, it passes over those that clash.
 fn deal_set(given: u32?, class: Seating) -> (u32, List<Handout>) {
   // A clash is with one set's seed, so it only means something to a user who gave that seed.
-  claim if fails { (fails dealing.Clash) == (given is not none) }
+  claim if fails { (fails Clash) == (given is not none) }
 
   var tries = 0
   loop {

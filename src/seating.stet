@@ -1,5 +1,6 @@
 // A class whose kept maps don't clash with each other. No set's seed could cure such a clash, so
 // it's looked for before any is tried.
+import ./clashes { Clash, neighbour_reach }
 import ./puzzle { Puzzle }
 import ./roster { Student }
 import ./search { make_puzzle }
@@ -10,24 +11,15 @@ pub type Seating { pub readonly students: List<Student>, pub readonly kept: List
   claim every i, student in @students { identical(@kept[i], kept_map(student)) }
   claim not repeats_a_seed(@students) and not repeats_an_answer(@kept)
 
-// Each has the numbers of two lines.
-pub type KeptClash = same_seed(line: Int, above: Int) | same_answer(line: Int, above: Int)
-
-pub KeptClash is Shown {
-  fn text(self) -> LogLine {
-    match self {
-      :same_seed(line, above) =>
-        "line {line}: line {above} gives the same seed, and no two students may share one"
-      :same_answer(line, above) => "line {line}: the map on line {above} has the same answer, so put them at least three places apart"
-    }
-  }
-}
-
 // Of several clashes of one kind, it fails with the one whose later line comes first.
 pub fn Seating.new(students: [Student]) -> Seating {
   claim if succeeds { result.students == students }
-  claim (fails KeptClash.same_seed(_, _)) == repeats_a_seed(students)
-  claim if fails KeptClash.same_answer(line, above) {
+  claim if fails {
+    fails Clash { cause: :seed_of_kept_map(_) | :answer_of_kept_map(_), .. }
+  }
+
+  claim (fails Clash { cause: :seed_of_kept_map(_), .. }) == repeats_a_seed(students)
+  claim if fails Clash { line, cause: :answer_of_kept_map(above) } {
     any i, student in students {
       any j in max(i - 2, 0)..i {
         student.line == line
@@ -40,7 +32,7 @@ pub fn Seating.new(students: [Student]) -> Seating {
   for i, student in students {
     if student.seed is none { continue }
     if students[..i].first_where(above => above.seed == student.seed) is some(twin) {
-      fail KeptClash.same_seed(student.line, twin.line)
+      fail Clash { line: student.line, cause: :seed_of_kept_map(twin.line) }
     }
   }
 
@@ -50,11 +42,11 @@ pub fn Seating.new(students: [Student]) -> Seating {
     invariant every j in 0..i { identical(kept[j], kept_map(students[j])) }
 
     kept.push(kept_map(student))
-    for j in max(i - 2, 0)..i {
+    for j in max(i - neighbour_reach, 0)..i {
       if kept[i] is some(mine)
           and kept[j] is some(theirs)
           and mine.answer().letter == theirs.answer().letter {
-        fail KeptClash.same_answer(student.line, students[j].line)
+        fail Clash { line: student.line, cause: :answer_of_kept_map(students[j].line) }
       }
     }
   }
