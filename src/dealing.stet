@@ -7,14 +7,14 @@ import ./clashes { Clash, neighbour_reach }
 import ./puzzle { Puzzle }
 import ./roster { Student }
 import ./search { Level, make_puzzle }
-import ./seating { Seating }
+import ./seating { Seating, students_in }
 import ./seeds
 
 pub data Handout { student: Student, seed: u32, puzzle: Puzzle }
 
 // A map that's kept can't be changed, and nor can those above it, so a clash fails the whole set.
 pub fn deal(set_seed: u32, class: Seating) -> List<Handout> {
-  spec students = class.students
+  spec students = students_in(class.seats)
 
   // Everyone gets the ordinary map for a seed and their level, in the list's order.
   claim if succeeds { result.size == students.size }
@@ -72,29 +72,34 @@ pub fn deal(set_seed: u32, class: Seating) -> List<Handout> {
   // A list that gives no seeds is always dealt.
   claim if fails { students.any(student => student.seed is not none) }
 
-  var handouts = List<Handout>(), taken = List<u32>(), letters = List<Char>()
-  for place, student in class.students {
-    invariant taken == seeds_of(handouts) and letters == letters_of(handouts)
-    invariant every i, seed in taken {
-      seed != set_seed and every j in 0..i { taken[j] != seed }
+  var handouts = List<Handout>()
+  for seat in class.seats {
+    invariant every i, seed in seeds_of(handouts) {
+      seed != set_seed and every j in 0..i { seeds_of(handouts)[j] != seed }
     }
 
-    invariant every i, seed in taken {
+    invariant every i, seed in seeds_of(handouts) {
       if students[i].seed is none {
-        seed == next_map(set_seed, students[i].level, taken[..i], letters[..i]).0
+        seed
+          == next_map(
+            set_seed,
+            students[i].level,
+            seeds_of(handouts)[..i],
+            letters_of(handouts)[..i],
+          ).0
       }
     }
 
-    (seed, puzzle) = if student.seed is some(given) {
-      kept = class.kept[place] else panic("a line with a seed has a kept map")
-      check_kept_map(set_seed, student.line, given, kept, handouts)
-      (given, kept)
+    student = seat.student
+    (seed, puzzle) = if seat.kept is some(kept) {
+      check_kept_map(set_seed, student.line, kept.seed, kept.puzzle, handouts)
+      (kept.seed, kept.puzzle)
     } else {
+      taken = handouts.map(above => above.seed)
+      letters = handouts.map(above => above.puzzle.answer().letter)
       next_map(set_seed, student.level, taken, letters)
     }
 
-    taken.push(seed)
-    letters.push(puzzle.answer().letter)
     handouts.push(Handout { student, seed, puzzle })
   }
 
@@ -128,8 +133,8 @@ fn check_kept_map(set_seed: u32, line: Int, seed: u32, puzzle: Puzzle, above: [H
   }
 }
 
-// Chooses as for a single map, which evens the odds, until one has a new seed and answer. It isn't
-// told any name, or who comes later.
+// Chooses as for a single map, which evens the odds, until one has a new seed and answer. It's told
+// just the seeds and answers above, so that no name, and nobody who comes later, can change a map.
 fn next_map(set_seed: u32, level: Level, taken: [u32], letters: [Char]) -> (u32, Puzzle) {
   claim identical(result.1, make_puzzle(result.0, level))
   claim result.0 != set_seed and not taken.has(result.0)
@@ -166,10 +171,10 @@ spec fn no_letter_solves_both(one: Puzzle, other: Puzzle) -> Bool {
 
 // Whatever the names are, and whoever comes later, the same levels and given seeds deal alike.
 pub proof fn only_earlier_lines_count(set_seed: u32, one: Seating, other: Seating, place: Size) {
-  require place < one.students.size, place < other.students.size
+  require place < one.seats.size, place < other.seats.size
   require every i in 0..=place {
-    one.students[i].level == other.students[i].level
-      and one.students[i].seed == other.students[i].seed
+    one.seats[i].student.level == other.seats[i].student.level
+      and one.seats[i].student.seed == other.seats[i].student.seed
   }
 
   claim if deal(set_seed, one) returns first and deal(set_seed, other) returns second {

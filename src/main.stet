@@ -12,7 +12,7 @@ import ./outputs { NotPutBack, Output, SameFile }
 import ./puzzle { Spot }
 import ./roster
 import ./search { Level }
-import ./seating { Seating }
+import ./seating { Seating, students_in }
 import ./seeds
 import ./sheet
 
@@ -108,7 +108,7 @@ fn run_class(options: Options, list: Path) {
 
   claim before dealing.deal(_, dealt_to) {
     any roster.parse(_, usual) returned listed {
-      usual == options.level and dealt_to.students == listed
+      usual == options.level and students_in(dealt_to.seats) == listed
     }
   }
 

@@ -5,15 +5,19 @@ import ./puzzle { Puzzle }
 import ./roster { Student }
 import ./search { make_puzzle }
 
-// `kept` has the map of each student whose line gives a seed.
-pub type Seating { pub readonly students: List<Student>, pub readonly kept: List<Puzzle?> }
-  claim @kept.size == @students.size
-  claim every i, student in @students { identical(@kept[i], kept_map(student)) }
-  claim not repeats_a_seed(@students) and not repeats_an_answer(@kept)
+pub type Seating { pub readonly seats: List<Seat> }
+  claim not repeats_a_seed(students_in(@seats)) and not repeats_an_answer(@seats)
+
+// A student has a kept map if their line gives a seed.
+pub type Seat { pub readonly student: Student, pub readonly kept: KeptMap? }
+  claim @kept?.seed == @student.seed
+  claim identical(@kept, kept_map(@student))
+
+pub data KeptMap { seed: u32, puzzle: Puzzle }
 
 // Of several clashes of one kind, it fails with the one whose later line comes first.
 pub fn Seating.new(students: [Student]) -> Seating {
-  claim if succeeds { result.students == students }
+  claim if succeeds { students_in(result.seats) == students }
   claim if fails {
     fails Clash { cause: :seed_of_kept_map(_) | :answer_of_kept_map(_), .. }
   }
@@ -36,25 +40,31 @@ pub fn Seating.new(students: [Student]) -> Seating {
     }
   }
 
-  var kept = List<Puzzle?>()
-  for i, student in students {
-    invariant kept.size == i and not repeats_an_answer(kept)
-    invariant every j in 0..i { identical(kept[j], kept_map(students[j])) }
+  var seats = List<Seat>()
+  for place, student in students {
+    invariant students_in(seats) == students[..place] and not repeats_an_answer(seats)
 
-    kept.push(kept_map(student))
-    for j in max(i - neighbour_reach, 0)..i {
-      if kept[i] is some(mine)
-          and kept[j] is some(theirs)
-          and mine.answer().letter == theirs.answer().letter {
-        fail Clash { line: student.line, cause: :answer_of_kept_map(students[j].line) }
+    kept = kept_map(student)
+    for neighbour in seats.last_items(neighbour_reach) {
+      if kept is some(mine)
+          and neighbour.kept is some(theirs)
+          and mine.puzzle.answer().letter == theirs.puzzle.answer().letter {
+        fail Clash { line: student.line, cause: :answer_of_kept_map(neighbour.student.line) }
       }
     }
+
+    seats.push(Seat { student, kept })
   }
 
-  Seating { students, kept }
+  Seating { seats }
 }
 
-fn kept_map(student: Student) -> Puzzle? { make_puzzle(try student.seed, student.level) }
+fn kept_map(student: Student) -> KeptMap? {
+  seed = try student.seed
+  KeptMap { seed, puzzle: make_puzzle(seed, student.level) }
+}
+
+pub spec fn students_in(seats: [Seat]) -> [Student] { seats.map(seat => seat.student) }
 
 spec fn repeats_a_seed(students: [Student]) -> Bool {
   any i, student in students {
@@ -64,12 +74,14 @@ spec fn repeats_a_seed(students: [Student]) -> Bool {
   }
 }
 
-spec fn repeats_an_answer(kept: [Puzzle?]) -> Bool {
-  any i, map in kept {
-    any j in max(i - 2, 0)..i { share_an_answer(map, kept[j]) }
+spec fn repeats_an_answer(seats: [Seat]) -> Bool {
+  any i, seat in seats {
+    any j in max(i - 2, 0)..i { share_an_answer(seat.kept, seats[j].kept) }
   }
 }
 
-spec fn share_an_answer(one: Puzzle?, other: Puzzle?) -> Bool {
-  one is some(mine) and other is some(theirs) and mine.answer().letter == theirs.answer().letter
+spec fn share_an_answer(one: KeptMap?, other: KeptMap?) -> Bool {
+  one is some(mine)
+    and other is some(theirs)
+    and mine.puzzle.answer().letter == theirs.puzzle.answer().letter
 }
