@@ -20,15 +20,15 @@ pub fn choose(edit rng: Rng, level: Level) -> (u32, Puzzle) {
   loop {
     seed = u32(rng.below(fresh_seeds))
     puzzle = search.make_puzzle(seed, level)
-    percent = percent_kept(level).get(spots_nearer_the_middle(puzzle)) else 100
+    percent = percent_accepted(level).get(spots_nearer_the_middle(puzzle)) else 100
     if rng.below(100) < percent { return (seed, puzzle) }
   }
 }
 
-// For a bone at the spot nearest the middle, the next nearest, and so on. All the rest are kept.
+// For a bone at the spot nearest the middle, the next nearest, and so on. Any other is accepted.
 // Each is how often an outer spot wins over how often that one does, in seeds 0 to 19,999.
 // A class's set is made again by these numbers too, so they can't change.
-table percent_kept(level: Level) -> List<Int> {
+table percent_accepted(level: Level) -> List<Int> {
   :easy   => [55, 70, 75, 85, 90]
   :medium => [20, 25, 35, 45, 60, 65, 75, 85, 90]
   :hard   => [25, 20, 25, 30, 35, 45, 55, 60, 65, 75, 90]
