@@ -3,16 +3,16 @@ import cli
 import io
 import random
 import ./booklets
-import ./clashes { Clash }
+import ./class_set
 import ./clues { Clue }
-import ./dealing { Handout }
+import ./dealing
 import ./garden { Garden }
 import ./key
 import ./outputs { NotPutBack, Output, SameFile }
 import ./puzzle { Spot }
 import ./roster
 import ./search { Level }
-import ./seating { Seating, students_in }
+import ./seating { students_in }
 import ./seeds
 import ./sheet
 
@@ -38,16 +38,16 @@ fn main() -> u8 {
     }
   }
 
-  // The claims on `run` cover every other sheet, and no seed is filled in on the way there.
-  claim never uses sheet.map except [run, run_class]
-  claim never uses key.key except [run, run_class]
-  claim before run(used) {
+  // The claims on `run_one_map` cover every other sheet, and no seed is filled in on the way there.
+  claim never uses sheet.map except [run_one_map, run_class]
+  claim never uses key.key except [run_one_map, run_class]
+  claim before run_one_map(used) {
     any cli.read<Options>(_, _, _, _, _) returned given { used.seed == given.seed }
   }
 
   options = cli.read<Options>("bone") catch e { return cli.report(e) }
   {
-    if options.class is some(list) { run_class(options, list.path()) } else { run(options) }
+    if options.class is some(list) { run_class(options, list.path()) } else { run_one_map(options) }
   } catch e {
     return match e {
       NoKey(_) => cli.report(cli.invalid("bone", "--class needs --key"))
@@ -69,7 +69,7 @@ fn main() -> u8 {
 type NoKey {}
 type RefusedList { list: Path, reason: LogLine }
 
-fn run(options: Options) {
+fn run_one_map(options: Options) {
   // Only a seed that's chosen there keeps the middle of the garden from being a good guess.
   claim if options.seed is none { seeds.choose called }
 
@@ -97,6 +97,8 @@ fn run(options: Options) {
   outputs.write_both(map, Output(key_file.path(), key.key(puzzle, edition)))
 }
 
+// Its claims cover the calls inside class_set.make too, so they reach from the options to the
+// files.
 fn run_class(options: Options, list: Path) {
   // One set is dealt, to the list that was read. Picking among several could spoil the odds, so it
   // only starts again after a clash.
@@ -132,12 +134,7 @@ fn run_class(options: Options, list: Path) {
     fail RefusedList { list, reason: "an output would replace this list" }
   }
 
-  students = roster.parse(contents, options.level) catch e {
-    fail RefusedList { list, reason: "{e}" }
-  }
-
-  class = Seating(students) catch e { fail RefusedList { list, reason: "{e}" } }
-  (set_seed, handouts) = deal_set(options.seed, class) catch e {
+  (set_seed, handouts) = class_set.make(contents, options.level, options.seed) catch e {
     fail RefusedList { list, reason: "{e}" }
   }
 
@@ -145,37 +142,6 @@ fn run_class(options: Options, list: Path) {
     Output(options.out?.path(), booklets.maps(handouts)),
     Output(key_file.path(), booklets.keys(set_seed, handouts)),
   )
-}
-
-// About one set's seed in 25 suits even an awkward class of 30. But none may suit a long list with
-// many kept maps among new ones, so the search has to end.
-const set_seed_tries = 100
-
-type NoSetFound {}
-
-NoSetFound is Shown {
-  fn text(self) -> LogLine {
-    "no set was found to suit the kept maps, so split the class into shorter lists, each with its own files"
-  }
-}
-
-// Returns the set's seed and its maps. Unless a seed is given, it passes over those that clash.
-fn deal_set(given: u32?, class: Seating) -> (u32, List<Handout>) {
-  // A clash is with one set's seed, so it only means something to a user who gave that seed.
-  claim if fails { (fails Clash) == (given is not none) }
-
-  var tries = 0
-  loop {
-    tries += 1
-    set_seed = given else u32(Random.below(seeds.fresh_seeds))
-    handouts = dealing.deal(set_seed, class) catch clash {
-      if given is not none { fail clash }
-      if tries == set_seed_tries { fail NoSetFound {} }
-      continue
-    }
-
-    return (set_seed, handouts)
-  }
 }
 
 // A sheet of these has the puzzle that was chosen for this level, and names its seed.

@@ -5,6 +5,7 @@ import sha256
 import server/scenarios { CommandResult, main_host, read_file, run_command, write_file }
 import ./guesses { Solved, good_guesses }
 import ./samples { at }
+import ./seating { Seating }
 
 fn with_tool(scene: fn()) { scenarios.run(main, autostart: false, scene) }
 
