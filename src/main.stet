@@ -93,7 +93,7 @@ fn run_one_map(options: Options) {
 
   edition = sheet.edition_of(seed, options.level)
   map = Output(options.out?.path(), sheet.map(puzzle.plan, puzzle.spots, puzzle.clues, edition))
-  key_file = options.key else return outputs.write(map)
+  key_file = options.key else return outputs.write_one(map)
   outputs.write_both(map, Output(key_file.path(), key.key(puzzle, edition)))
 }
 
