@@ -45,7 +45,7 @@ pub fn key(puzzle: Puzzle, edition: Str, owner: Owner? = none) -> Text {
       {scenery.foreground(puzzle.plan)}
       {crosses}
       <circle class='answer' cx='{answer.at.x}' cy='{answer.at.y}' r='19' fill='none' stroke='{ink}' stroke-width='4'/>
-      {badges(puzzle)}
+      {drawn_numbers(puzzle)}
       """,
     words: "{workings(puzzle)}{name}",
     edition,
@@ -80,9 +80,9 @@ fn drawn_marks(clues: [Clue]) -> List<Html> {
   drawn
 }
 
-fn badges(puzzle: Puzzle) -> List<Html> {
+fn drawn_numbers(puzzle: Puzzle) -> List<Html> {
   numbering.numbers(puzzle)
-    .map(number => scenery.placed(number.at, sheet.badge(number.clue, colours[number.clue])))
+    .map(number => scenery.placed(number.at, sheet.clue_number(number.clue, colours[number.clue])))
 }
 
 // Lists the clues, each with the spots that it's the first to rule out.
@@ -99,7 +99,7 @@ fn workings(puzzle: Puzzle) -> Html {
 
   """
     {rows}
-    <g transform='translate({sheet.left_margin + 24} {y - 4}) rotate(-30) scale(0.55)'>{pictures.bone}</g>
+    <g transform='translate({sheet.left_margin + sheet.number_radius} {y - 4}) rotate(-30) scale(0.55)'>{pictures.bone}</g>
     <text x='{sheet.left_margin + 70}' y='{y + 10}' font-size='42' font-weight='bold'>That leaves {puzzle.answer().letter}.</text>
     """
 }

@@ -4,6 +4,7 @@ import ./geometry { Point, millimetre }
 import ./pen { Vector }
 import ./puzzle { Puzzle }
 import ./scenery
+import ./sheet
 
 // `clue` is an index into the puzzle's clues.
 pub data Number { clue: Int, at: Vector }
@@ -35,8 +36,9 @@ pub fn numbers(puzzle: Puzzle) -> List<Number> {
   placed
 }
 
-// That's with the disc's rim, and a little for rounding its middle.
-const disc_radius = 27
+// How far a number reaches from its middle. Half of its rim is outside its radius, and the 1 allows
+// for rounding the middle to a whole point.
+const number_reach = sheet.number_radius + sheet.number_rim.ceil_div(2) + 1
 
 // Returns places on the curve where a number would hide nothing.
 fn free_places(curve: Curve, puzzle: Puzzle, placed: [Number]) -> List<Vector> {
@@ -51,35 +53,35 @@ fn free_places(curve: Curve, puzzle: Puzzle, placed: [Number]) -> List<Vector> {
   free = inner.filter(place => is_free(place.rounded(), puzzle, placed))
   if not free.is_empty() { return free }
 
-  // A short one may have room only where the disc overhangs the garden's edge.
+  // A short one may have room only where the number overhangs the garden's edge.
   curve.samples(inset: 0.0).filter(place => is_free(place.rounded(), puzzle, placed))
 }
 
-fn is_free(disc: Point, puzzle: Puzzle, placed: [Number]) -> Bool {
+fn is_free(middle: Point, puzzle: Puzzle, placed: [Number]) -> Bool {
   claim if result {
-    hides_no_mark(disc, puzzle) and hides_no_number(disc, placed)
+    hides_no_mark(middle, puzzle) and hides_no_number(middle, placed)
   }
 
   puzzle.spots.all(
-    spot => is_off(disc, scenery.cross_bounds, spot.at)
-      and is_off(disc, scenery.letter_bounds, spot.at)
+    spot => is_off(middle, scenery.cross_bounds, spot.at)
+      and is_off(middle, scenery.letter_bounds, spot.at)
   )
-    and puzzle.plan.landmarks.all(landmark => is_off(disc, scenery.dot_bounds, landmark.at))
-    and placed.all(other => not disc.is_within(2 * disc_radius, other.at.rounded()))
+    and puzzle.plan.landmarks.all(landmark => is_off(middle, scenery.dot_bounds, landmark.at))
+    and placed.all(other => not middle.is_within(2 * number_reach, other.at.rounded()))
 }
 
-fn is_off(disc: Point, bounds: scenery.Bounds, mark: Point) -> Bool {
+fn is_off(middle: Point, bounds: scenery.Bounds, mark: Point) -> Bool {
   claim if result {
-    every east in mark.x + bounds.left - disc.x..=mark.x + bounds.right - disc.x {
-      every south in mark.y + bounds.top - disc.y..=mark.y + bounds.bottom - disc.y {
+    every east in mark.x + bounds.left - middle.x..=mark.x + bounds.right - middle.x {
+      every south in mark.y + bounds.top - middle.y..=mark.y + bounds.bottom - middle.y {
         east * east + south * south > 27 * 27
       }
     }
   }
 
-  (x, y) = (mark.x - disc.x, mark.y - disc.y)
+  (x, y) = (mark.x - middle.x, mark.y - middle.y)
   least_square(x + bounds.left, x + bounds.right) + least_square(y + bounds.top, y + bounds.bottom)
-    > disc_radius * disc_radius
+    > number_reach * number_reach
 }
 
 fn least_square(low: Int, high: Int) -> Int {
@@ -89,12 +91,12 @@ fn least_square(low: Int, high: Int) -> Int {
 }
 
 // From this far, a number doesn't crowd what's at a busy place.
-const badge_clearance = F64(6 * millimetre)
+const number_clearance = F64(6 * millimetre)
 
 // Crowding nothing comes before keeping away from the other lines.
 fn suitability(point: Vector, taken: [Vector], other_lines: [Vector]) -> (F64, F64) {
   gap = room(point, taken)
-  (min(gap, badge_clearance), min(gap, 2.0 * room(point, other_lines)))
+  (min(gap, number_clearance), min(gap, 2.0 * room(point, other_lines)))
 }
 
 fn room(point: Vector, others: [Vector]) -> F64 {
@@ -108,22 +110,23 @@ spec fn hide_nothing(placed: [Number], puzzle: Puzzle) -> Bool {
   }
 }
 
-spec fn hides_no_number(disc: Point, others: [Number]) -> Bool {
-  every other in others { not disc.is_within(2 * 27, other.at.rounded()) }
+spec fn hides_no_number(middle: Point, others: [Number]) -> Bool {
+  every other in others { not middle.is_within(2 * 27, other.at.rounded()) }
 }
 
 // The boxes hold a cross, the widest letter in a wide font, and a dot, as scenery.stet draws them.
-spec fn hides_no_mark(disc: Point, puzzle: Puzzle) -> Bool {
+spec fn hides_no_mark(middle: Point, puzzle: Puzzle) -> Bool {
   (every spot in puzzle.spots {
-    misses(disc, spot.at.x, spot.at.y, 13, 13)
-      and misses(disc, spot.at.x + 30, spot.at.y - 18, 20, 18)
-  }) and every dot in puzzle.plan.landmarks { misses(disc, dot.at.x, dot.at.y, 8, 8) }
+    misses(middle, spot.at.x, spot.at.y, 13, 13)
+      and misses(middle, spot.at.x + 30, spot.at.y - 18, 20, 18)
+  }) and every dot in puzzle.plan.landmarks { misses(middle, dot.at.x, dot.at.y, 8, 8) }
 }
 
-// No point of the box is on a number's disc, which is 25.5 to its rim and is here rounded.
-spec fn misses(disc: Point, x: Int, y: Int, half_width: Int, half_height: Int) -> Bool {
-  every east in x - half_width - disc.x..=x + half_width - disc.x {
-    every south in y - half_height - disc.y..=y + half_height - disc.y {
+// No point of the box is under the number. That reaches 25.5 from its true middle, which is rounded
+// here.
+spec fn misses(middle: Point, x: Int, y: Int, half_width: Int, half_height: Int) -> Bool {
+  every east in x - half_width - middle.x..=x + half_width - middle.x {
+    every south in y - half_height - middle.y..=y + half_height - middle.y {
       east * east + south * south > 27 * 27
     }
   }

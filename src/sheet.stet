@@ -132,15 +132,18 @@ pub fn name_line(name: Str, y: Int) -> Html {
 
 pub fn clue_line(index: Int, clue: Clue, y: Int, colour: Str) -> Html {
   """
-    <g transform='translate({left_margin + 24} {y - 14})'>{badge(index, colour)}</g>
+    <g transform='translate({left_margin + number_radius} {y - 14})'>{clue_number(index, colour)}</g>
     <text class='clue' x='{left_margin + 70}' y='{y}' font-size='42'>{clue.sentence()}</text>
     """
 }
 
-// Returns a clue's number on a disc.
-pub fn badge(index: Int, colour: Str) -> Html {
+// A clue's number is printed on a circle of its colour, which has a white rim.
+pub const number_radius = 24
+pub const number_rim = 3
+
+pub fn clue_number(index: Int, colour: Str) -> Html {
   """
-    <circle r='24' fill='{colour}' stroke='#fff' stroke-width='3'/>
+    <circle r='{number_radius}' fill='{colour}' stroke='#fff' stroke-width='{number_rim}'/>
     <text y='11' font-size='32' font-family='sans-serif' font-weight='bold' text-anchor='middle' fill='#fff'>{index + 1}</text>
     """
 }

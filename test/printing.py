@@ -162,7 +162,7 @@ def check_keys_look_the_same(browser):
         assert browser.picture() == alone, f"key {i + 1} doesn't look like its map's own"
 
 
-# For each disc and each cross or letter: the gap between them, going by the letter's real outline.
+# For each number and each cross or letter: the gap between them, by the letter's real outline.
 GAPS = """[...document.querySelectorAll('svg')].flatMap(sheet => {
     const pen = new OffscreenCanvas(1, 1).getContext('2d')
     const box = mark => {
@@ -176,11 +176,11 @@ GAPS = """[...document.querySelectorAll('svg')].flatMap(sheet => {
             ink.actualBoundingBoxRight, y + ink.actualBoundingBoxDescent]
     }
     const marks = [...sheet.querySelectorAll('.spot path, .spot .name')]
-    return [...sheet.querySelectorAll('.garden circle:has(+ text)')].flatMap(disc => marks.map(mark => {
-        const { e: x, f: y } = mark.getCTM().inverse().multiply(disc.getCTM())
+    return [...sheet.querySelectorAll('.garden circle:has(+ text)')].flatMap(number => marks.map(mark => {
+        const { e: x, f: y } = mark.getCTM().inverse().multiply(number.getCTM())
         const [left, top, right, bottom] = box(mark)
         return Math.hypot(Math.max(left - x, 0, x - right), Math.max(top - y, 0, y - bottom))
-            - disc.getAttribute('r') - disc.getAttribute('stroke-width') / 2
+            - number.getAttribute('r') - number.getAttribute('stroke-width') / 2
     }))
 })"""
 

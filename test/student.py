@@ -402,8 +402,8 @@ def check_workings(key):
         assert workings[i].text == expected, f"{workings[i].text} should be {expected}"
 
 
-def badges(key, parent):
-    """Returns the number, colour and place of each numbered disc."""
+def clue_numbers(key, parent):
+    """Returns the value, colour and place of each clue's number."""
     return [
         (int(group[1].text), group[0].get("fill"), key.position(group))
         for group in parent
@@ -413,29 +413,29 @@ def badges(key, parent):
 
 def check_numbers(key):
     """Each line has the number and the colour of its own clue."""
-    listed = badges(key, key.root)
+    listed = clue_numbers(key, key.root)
     assert [number for number, _, _ in listed] == [*range(1, len(key.clues) + 1)]
     colours = [colour for _, colour, _ in listed]
     assert len(set(colours)) == len(colours)
     lines = having(key.root, "boundary")
     assert [{path.get("stroke") for path in group} for group in lines] == [{c} for c in colours]
 
-    placed = badges(key, having(key.root, "garden")[0])
-    assert {badge[:2] for badge in placed} == {badge[:2] for badge in listed}
+    placed = clue_numbers(key, having(key.root, "garden")[0])
+    assert {number[:2] for number in placed} == {number[:2] for number in listed}
     for number, _, at in placed:
         drawn = [shape for path in lines[number - 1] for shape in shapes(key, path)]
         assert min(gap(shape, at) for shape in drawn) < 0.05, f"{number} is off its line"
 
 
 def check_nothing_is_hidden(key):
-    """No numbered disc covers a dot, a cross, a letter or another number."""
+    """No number covers a dot, a cross, a letter or another number."""
     [garden] = having(key.root, "garden")
     # Each is a middle and a radius.
     shown = [(key.read_dot(landmark), 0.8) for landmark in having(garden, "landmark")]
     for spot in having(garden, "spot"):
         cross = key.read_cross(spot)
         shown += [(cross, 1.6), (cross + key.position(spot.find("{*}g")) - 2j, 1.6)]
-    for number, _, at in badges(key, garden):
+    for number, _, at in clue_numbers(key, garden):
         assert all(abs(at - other) > 2.4 + size for other, size in shown), f"{number} hides a mark"
         shown.append((at, 2.4))
 
