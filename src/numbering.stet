@@ -13,11 +13,7 @@ pub data Number { clue: Int, at: Vector }
 pub fn numbers(puzzle: Puzzle) -> List<Number> {
   claim hide_nothing(result, puzzle)
 
-  var taken = scenery.busy_places(puzzle.plan, puzzle.spots), placed = List<Number>()
-  for mark in puzzle.clues.flat_map(constructions.marks) {
-    if mark is :arc(arc) { taken.push(arc.through) }
-  }
-
+  var taken = busy_places(puzzle), placed = List<Number>()
   for i, clue in puzzle.clues {
     invariant hide_nothing(placed, puzzle)
 
@@ -88,6 +84,40 @@ fn least_square(low: Int, high: Int) -> Int {
   claim every n in low..=high { n * n >= result }
 
   if low > 0 { low * low } else if high < 0 { high * high } else { 0 }
+}
+
+// Returns points that between them cover the spots, the pictures, the names and the compass arcs. A
+// number had better keep away from them, but only the bounds in `is_free` can rule a place out.
+fn busy_places(puzzle: Puzzle) -> List<Vector> {
+  // One point does for both a cross and its letter.
+  var places =
+    puzzle.spots.map(spot => Vector.of(spot.at).part_way(scenery.letter_middle(spot), 0.5))
+  east = Vector { x: 1.0, y: 0.0 }
+  for landmark in puzzle.plan.landmarks {
+    dot = Vector.of(landmark.at)
+    places.push(dot)
+    places.extend(either_side(dot, east))
+    places.extend(either_side(scenery.landmark_name_middle(landmark), east))
+  }
+
+  for straight in puzzle.plan.straights {
+    places.push(Vector.of(straight.through))
+    along = scenery.extent(straight).heading()
+    places.extend(either_side(scenery.straight_name_middle(straight), along))
+  }
+
+  for mark in puzzle.clues.flat_map(constructions.marks) {
+    if mark is :arc(arc) { places.push(arc.through) }
+  }
+
+  places
+}
+
+// A picture or a name is too wide for one point, so it has one this far to each side of its middle.
+const side_step = F64(5 * millimetre)
+
+fn either_side(middle: Vector, along: Vector) -> [Vector; 2] {
+  [middle.minus(along.times(side_step)), middle.plus(along.times(side_step))]
 }
 
 // From this far, a number doesn't crowd what's at a busy place.

@@ -23,11 +23,31 @@ pub fn foreground(plan: Garden) -> Html {
   "{plan.straights.map(named_line)}{plan.landmarks.map(named_dot)}"
 }
 
+// A cross reaches this far east, west, north and south of its spot.
+const cross_arm = 11
+const cross_stroke = 4
+
+// The middle of a spot's letter is this far east and north of its cross.
+const letter_east = 30
+const letter_north = 20
+
+const dot_radius = 7
+const dot_rim = 2
+
+// The middle of a landmark's name is this far south of its dot, clear of its picture.
+const name_south = 90
+
+// A letter or a name stands on a line that's this far below its middle.
+const letter_baseline = 12
+const name_baseline = 10
+
 pub fn spot(marked: Spot, colour: Str) -> Html {
+  (low, high) = (-cross_arm, cross_arm)
+  letter = label("{marked.letter}", y: letter_baseline - letter_north, size: 36)
   """
     <g class='spot' transform='translate({marked.at.x} {marked.at.y})' fill='{colour}'>
-    <path d='M -11 -11 L 11 11 M -11 11 L 11 -11' stroke='{colour}' stroke-width='4'/>
-    <g transform='translate(30 0)' font-weight='bold'>{label("{marked.letter}", y: -8, size: 36)}</g>
+    <path d='M {low} {low} L {high} {high} M {low} {high} L {high} {low}' stroke='{colour}' stroke-width='{cross_stroke}'/>
+    <g transform='translate({letter_east} 0)' font-weight='bold'>{letter}</g>
     </g>
     """
 }
@@ -35,30 +55,24 @@ pub fn spot(marked: Spot, colour: Str) -> Html {
 // How far a mark reaches from its spot or landmark.
 pub data Bounds { left: Int, right: Int, top: Int, bottom: Int }
 
-pub const cross_bounds = Bounds { left: -14, right: 14, top: -14, bottom: 14 }
-pub const dot_bounds = Bounds { left: -8, right: 8, top: -8, bottom: 8 }
+fn Bounds.square(reach: Int) -> Bounds {
+  Bounds { left: -reach, right: reach, top: -reach, bottom: reach }
+}
 
-// This has room for an M, and the tail of a Q, in a wide font.
-pub const letter_bounds = Bounds { left: 10, right: 50, top: -36, bottom: 0 }
+// A cross has 1 to spare.
+pub const cross_bounds = Bounds.square(cross_arm + cross_stroke / 2 + 1)
+pub const dot_bounds = Bounds.square(dot_radius + dot_rim / 2)
 
-// Returns points that between them cover the pictures, their dots, the names and the spots.
-pub fn busy_places(plan: Garden, spots: [Spot]) -> List<Vector> {
-  var places = spots.map(marked => Vector.of(marked.at).plus(Vector { x: 15.0, y: -10.0 }))
-  places.append(plan.landmarks.map(landmark => Vector.of(landmark.at)))
-  places.append(plan.straights.map(straight => Vector.of(straight.through)))
-  for shift in [-50.0, 50.0] {
-    for landmark in plan.landmarks {
-      for down in [0.0, 90.0] {
-        places.push(Vector.of(landmark.at).plus(Vector { x: shift, y: down }))
-      }
-    }
+// Around the letter's middle, this has room for an M, and for the tail of a Q, in a wide font.
+pub const letter_bounds = Bounds {
+  left: letter_east - 20,
+  right: letter_east + 20,
+  top: -letter_north - 16,
+  bottom: -letter_north + 20,
+}
 
-    for straight in plan.straights {
-      places.push(name_place(straight).plus(extent(straight).heading().times(shift)))
-    }
-  }
-
-  places
+pub fn letter_middle(marked: Spot) -> Vector {
+  Vector.of(marked.at).plus(Vector { x: F64(letter_east), y: -F64(letter_north) })
 }
 
 pub fn placed(at: Vector, picture: Html) -> Html {
@@ -102,14 +116,14 @@ fn named_line(straight: Straight) -> Html {
   """
     <g class='straight'>
     {stroke(line.outline(), ink, 3)}
-    <g transform='translate({name_place(straight).pair()}) rotate({degrees})' font-style='italic'>{label(straight.kind.label, y: 10, size: 34)}</g>
+    <g transform='translate({straight_name_middle(straight).pair()}) rotate({degrees})' font-style='italic'>{label(straight.kind.label, y: name_baseline, size: 34)}</g>
     </g>
     """
 }
 
-// Returns the middle of a straight's name. Inside the garden, that's along its longer arm from
-// where the path crosses the fence.
-fn name_place(straight: Straight) -> Vector {
+// Inside the garden, a straight's name is along its longer arm from where the path crosses the
+// fence.
+pub fn straight_name_middle(straight: Straight) -> Vector {
   through = Vector.of(straight.through)
   if straight.kind.is_edge { return through.plus(outward(straight).times(74.0)) }
 
@@ -118,11 +132,15 @@ fn name_place(straight: Straight) -> Vector {
   through.part_way(end, 0.6).minus(line.heading().turned().times(36.0))
 }
 
+pub fn landmark_name_middle(landmark: Landmark) -> Vector {
+  Vector.of(landmark.at).plus(Vector { x: 0.0, y: F64(name_south) })
+}
+
 fn named_dot(landmark: Landmark) -> Html {
   """
     <g class='landmark' transform='translate({landmark.at.x} {landmark.at.y})' font-style='italic'>
-    <circle r='7' fill='{ink}' stroke='#fff' stroke-width='2'/>
-    {label(landmark.kind.label, y: 100, size: 34)}
+    <circle r='{dot_radius}' fill='{ink}' stroke='#fff' stroke-width='{dot_rim}'/>
+    {label(landmark.kind.label, y: name_south + name_baseline, size: 34)}
     </g>
     """
 }
