@@ -22,16 +22,19 @@ const name_y = sheet.words_top + 515
 // Whose key it is, in a class's set. Places start at 1.
 pub data Owner { place: Int, name: Text }
 
+// A set's keys share one document, where a repeated id would give them all the first's shading. So
+// each place has its own run of ids. A key takes one for each clue, so ten is enough for any level.
+const ids_per_key = 10
+
 pub fn key(puzzle: Puzzle, edition: Str, owner: Owner? = none) -> Text {
-  // A set's keys share one document, where a repeated id would give them all the first's shading.
-  first_id = 10 * (owner?.place else 0)
+  first_id = ids_per_key * (owner?.place else 0)
   name: Html = if owner is some(student) { sheet.name_line(student.name, name_y) } else { "" }
   answer = puzzle.answer()
   crosses = puzzle.spots.map(
     spot => scenery.spot(spot, if spot == answer { ink } else { ruled_out_colour })
   )
 
-  Page {
+  svg = Page {
     title: "Key: the bone is at {answer.letter}",
     introduction: [
       "{puzzle.plan.terrier}'s garden, at the same scale as the map. Lay one over the other to mark it.",
@@ -50,20 +53,22 @@ pub fn key(puzzle: Puzzle, edition: Str, owner: Owner? = none) -> Text {
     words: "{workings(puzzle)}{name}",
     edition,
   }.svg()
+
+  // On a key that's not in a set, the garden's id has no 0. Html allows only an Int in that place,
+  // and has no way to leave one out, so it's dropped from the finished text.
+  if owner is none { svg.replace("garden0", "garden") } else { svg }
 }
 
-fn drawn_clues(clues: [Clue], id: Int) -> Html {
+fn drawn_clues(clues: [Clue], first_id: Int) -> Html {
   drawn = List<Html>.filled_by(clues.size, i => {
     strokes = curves(clues[i]).map(curve => pen.stroke(curve.outline(), colours[i], 5))
     "<g class='boundary'>{strokes}</g>\n"
   })
 
-  lawn: Html = "<rect width='{garden.width}' height='{garden.height}'/>"
-  if id == 0 {
-    "<clipPath id='garden'>{lawn}</clipPath>\n<g clip-path='url(#garden)'>{drawn}</g>"
-  } else {
-    "<clipPath id='garden{id}'>{lawn}</clipPath>\n<g clip-path='url(#garden{id})'>{drawn}</g>"
-  }
+  """
+    <clipPath id='garden{first_id}'><rect width='{garden.width}' height='{garden.height}'/></clipPath>
+    <g clip-path='url(#garden{first_id})'>{drawn}</g>
+    """
 }
 
 fn drawn_marks(clues: [Clue]) -> List<Html> {
