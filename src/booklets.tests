@@ -1,12 +1,8 @@
+import ./excerpts { pieces }
 import ./roster
 import ./seating { Seating }
 
 fn dealt(list: Str) -> List<Handout> { dealing.deal(987654321, Seating(roster.parse(list, :easy))) }
-
-// Returns each piece of the text that runs from `start` to `end`, without them.
-fn pieces(text: Str, start: Str, end: Str) -> List<Text> {
-  text.split_text(start).list()[1..].map(rest => copy rest.cut_text(end).0)
-}
 
 test "the maps are in the list's order, with no answer and not the set's seed" {
   handouts = dealt("Lee, Ann: hard\nBen\nCara")

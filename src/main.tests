@@ -3,6 +3,7 @@ import clock { FakeRandom }
 import codec
 import sha256
 import server/scenarios { CommandResult, main_host, read_file, run_command, write_file }
+import ./excerpts { first_piece, pieces }
 import ./guesses { Solved, good_guesses }
 import ./samples { at }
 import ./seating { Seating }
@@ -24,8 +25,7 @@ test "the map is printed, or saved if there's a name for it" with scenarios {
 test "a random map can be made again from the seed that's printed on it" with scenarios {
   with_tool(() => {
     map = run_command("--level easy").stdout
-    (_, some(rest)) = map.cut_text(">Seed ") else panic("the map has no seed")
-    expect run_command("--level easy --seed {rest.cut(',').0}").stdout == map
+    expect run_command("--level easy --seed {first_piece(map, ">Seed ", ",")}").stdout == map
   })
 }
 
@@ -107,16 +107,12 @@ fn saved_sheets() -> (Text, Text) {
   )
 }
 
-fn between(text: Str, start: Str, end: Str) -> Text {
-  (text.cut_text(start).1 else panic("the sheet lacks a part")).cut_text(end).0
-}
-
 // Takes the spots from the map, and the answer from the key.
 fn read_sheets(map: Str, its_key: Str) -> Solved {
   spots = map.split_text("class='spot'").list()[1..].map(cross => {
-    [x, y] = between(cross, "translate(", ")").words().filter_map(word => word.to_int())
+    [x, y] = first_piece(cross, "translate(", ")").words().filter_map(word => word.to_int())
       else panic("a cross has two coordinates")
-    Spot { letter: Char(between(cross, "aria-hidden='true'>", "<")[0]), at: at(x, y) }
+    Spot { letter: Char(first_piece(cross, "aria-hidden='true'>", "<")[0]), at: at(x, y) }
   })
 
   answer = spots.first_where(spot => its_key.contains(">Key: the bone is at {spot.letter}<"))
@@ -160,7 +156,7 @@ test "both saved sheets are those of the seed in the map's corner" with scenario
   with_tool(() => {
     expect run_command(command) == CommandResult {}
     first = saved_sheets()
-    expect run_command("{command} --seed {between(first.0, ">Seed ", ",")}") == CommandResult {}
+    expect run_command("{command} --seed {first_piece(first.0, ">Seed ", ",")}") == CommandResult {}
     expect saved_sheets() == first
   })
 }
@@ -178,23 +174,18 @@ fn numbered_students(count: Size) -> Text {
   List.filled_by(count, i => "Student {i + 1}\n").join("")
 }
 
-// Returns what follows each `start`, up to the next tag.
-fn texts_after(file: Str, start: Str) -> List<Text> {
-  file.split_text(start).list()[1..].map(rest => copy rest.cut('<').0)
-}
-
 test "a class's maps are printed or saved, and its keys are saved" with scenarios {
   with_tool(() => {
     write_file("class.txt", "Lee, Ann: Hard\nBen\nCara: easy\nBen\n")
     expect run_command("{class_command} --seed 2027") == CommandResult {}
     (maps, keys) = saved_set()
     for file in [maps, keys] {
-      expect texts_after(file, ">Name: ") == ["Lee, Ann", "Ben", "Cara", "Ben"]
-      expect texts_after(file, ">Seed ")
+      expect pieces(file, ">Name: ", "<") == ["Lee, Ann", "Ben", "Cara", "Ben"]
+      expect pieces(file, ">Seed ", "<")
         == ["525749, hard", "73869, medium", "109679, easy", "111058, medium"]
     }
 
-    expect texts_after(keys, "<title>Key: the bone is at ") == ["F", "K", "A", "F"]
+    expect pieces(keys, "<title>Key: the bone is at ", "<") == ["F", "K", "A", "F"]
     expect run_command("--class class.txt --seed 2027 --key other.html")
       == CommandResult { stdout: maps }
     expect read_file("other.html") == keys
@@ -210,10 +201,10 @@ test "a set is made again from the seed that was picked for it" with scenarios {
     command = "{class_command} --level easy"
     expect run_command(command) == CommandResult {}
     first = saved_set()
-    expect texts_after(first.0, ">Seed ").map(edition => copy edition.cut(' ').1 else "")
+    expect pieces(first.0, ">Seed ", "<").map(edition => copy edition.cut(' ').1 else "")
       == ["easy", "medium", "easy", "hard"]
 
-    set_seed = between(first.1, "Set's seed: ", "<")
+    set_seed = first_piece(first.1, "Set's seed: ", "<")
     expect set_seed.to_int() is some(number) and number < 1_000_000
     expect run_command(command) == CommandResult {} and saved_set() != first
     expect run_command("{command} --seed {set_seed}") == CommandResult {} and saved_set() == first
@@ -227,7 +218,7 @@ test "a list may have 200 students" with scenarios {
     expect run_command("{class_command} --level easy --seed 4294967295") == CommandResult {}
     (maps, keys) = saved_set()
     names = List.filled_by(200, i => "Student {i + 1}")
-    for file in [maps, keys] { expect texts_after(file, ">Name: ") == names }
+    for file in [maps, keys] { expect pieces(file, ">Name: ", "<") == names }
   })
 }
 
@@ -348,7 +339,7 @@ test "if the disk goes on failing, the old map outlasts its key, and a changed f
 fn answer_rows(keys: Str) -> List<Text> {
   keys.lines()
     .filter(line => line.starts_with("<tr><td>"))
-    .map(row => texts_after(row, ">").filter(cell => cell != "").join(" "))
+    .map(row => pieces(row, ">", "<").filter(cell => cell != "").join(" "))
 }
 
 test "a seed on a student's line is on their row of the answer list" with scenarios {
@@ -408,7 +399,7 @@ test "a name that looks blank is accepted, if it's not a separator or a format c
   with_tool(() => {
     write_file("class.txt", "Ann\n{name}\nBen\n")
     expect run_command("{class_command} --seed 2027") == CommandResult {}
-    expect texts_after(saved_set().0, ">Name: ") == ["Ann", name, "Ben"]
+    expect pieces(saved_set().0, ">Name: ", "<") == ["Ann", name, "Ben"]
   })
 }
 
@@ -457,7 +448,7 @@ test "a latecomer who clashes is told of a way out that changes nobody else's ma
     handed_out = saved_set()
 
     // The set's seed, each map's, and one that may have a neighbour's answer.
-    taken = texts_after(handed_out.0, ">Seed ").map(edition => copy edition.cut(',').0)
+    taken = pieces(handed_out.0, ">Seed ", ",")
     for seed in taken + ["{set_seed}", "{other}"] {
       write_file("class.txt", "{list}Cara: easy {seed}\n")
       ended = run_command("--class class.txt --seed {set_seed} --key joined.html")
@@ -483,7 +474,7 @@ test "without --seed, it picks one that suits the kept maps, and shows it" with 
       rows = answer_rows(first.1)
       expect rows[2..4] == ["3 Cara easy 375 K", "4 Dev easy 27 H"] and rows[6] == "7 Gus easy 0 C"
 
-      set_seed = between(first.1, "Set's seed: ", "<")
+      set_seed = first_piece(first.1, "Set's seed: ", "<")
       expect run_command("{command} --seed {set_seed}") == CommandResult {} and saved_set() == first
     }
   })

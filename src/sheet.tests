@@ -1,3 +1,4 @@
+import ./excerpts { attributes }
 import ./search
 
 test "the name doesn't run on from the answer's blank" {
@@ -23,14 +24,10 @@ test "a name takes the place of its blank, as typed, and nothing else changes" {
   }
 }
 
-fn attribute(element: Str, name: Str) -> Int {
-  (_, some(rest)) = element.cut_text(" {name}='") else panic("the attribute is missing")
-  rest.cut('\'').0.to_int() else panic("the attribute isn't a number")
-}
-
 test "any name ends by the margin, and starts 10 mm after the answer's blank" (name: Text) {
   element = name_line(each(name, "I", "W".repeat(40), "王".repeat(40), "\u{200b}"), 0).xml()
-  expect attribute(element, "x") >= 900
-  expect attribute(element, "x") + attribute(element, "textLength") == 1880
-  expect attribute(element, "font-size") >= 28
+  x = attributes(element, "x")[0].to_int() else panic("x isn't a number")
+  expect x >= 900
+  expect attributes(element, "textLength")[0].to_int() == 1880 - x
+  expect attributes(element, "font-size")[0].to_int() is some(size) and size >= 28
 }
