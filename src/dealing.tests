@@ -1,7 +1,7 @@
 import ./guesses { Solved, good_guesses }
 import ./search
 
-fn class_of(levels: [Level]) -> List<Student> {
+pub fn class_of(levels: [Level]) -> List<Student> {
   List.filled_by(levels.size, i => Student { name: "Ann", level: levels[i], line: i + 1 })
 }
 

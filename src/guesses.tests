@@ -2,7 +2,7 @@
 import ./puzzle { Spot }
 
 // Ways to put the spots in order without reading a clue.
-pub type Order = by_letter | from_north | from_middle | from_edge | by_elbow_room
+pub type Order = by_letter | from_north | from_middle | from_edge | by_loneliness
 
 fn Order.measure(self, spot: Spot, spots: [Spot]) -> Int {
   (x, y) = (spot.at.x, spot.at.y)
@@ -11,8 +11,13 @@ fn Order.measure(self, spot: Spot, spots: [Spot]) -> Int {
     :from_north => y
     :from_middle => (x - 850) * (x - 850) + (y - 650) * (y - 650)
     :from_edge => min(min(x, 1700 - x), min(y, 1300 - y))
-    :by_elbow_room => spots.map(other => spot.at.squared_distance(other.at)).sorted()[..3].sum()
+    :by_loneliness => loneliness(spot, spots)
   }
+}
+
+// It goes by the two nearest spots, since the first of these distances is to the spot itself.
+pub fn loneliness(spot: Spot, spots: [Spot]) -> Int {
+  spots.map(other => spot.at.squared_distance(other.at)).sorted()[..3].sum()
 }
 
 pub data Solved { spots: List<Spot>, answer: Spot }

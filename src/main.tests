@@ -82,7 +82,8 @@ test "a key marks a map that was printed before the pictures changed" with scena
   )
   with_tool(() => {
     expect run_command("{options} -o map.svg --key key.svg") == CommandResult {}
-    expect read_file("key.svg") is some(saved) and saved.contains(">Key: the bone is at {letter}<")
+    expect read_file("key.svg") is some(its_key)
+      and its_key.contains(">Key: the bone is at {letter}<")
   })
 }
 
@@ -96,14 +97,20 @@ test "a map, a key and a set's keys are the same, byte for byte" with scenarios 
   with_tool(() => {
     write_file("class.txt", "Ben: hard 403052\nAnn\n")
     expect run_command(options) == CommandResult {}
-    expect read_file("sheet") is some(saved) and codec.hex(sha256.sha256(saved)[..8]) == fingerprint
+    expect read_file("sheet") is some(file) and codec.hex(sha256.sha256(file)[..8]) == fingerprint
   })
 }
 
-fn saved_sheets() -> (Text, Text) {
+// Where these tests usually save one map and its key, or a class's set.
+table Sheets | map_file: Str | key_file: Str {
+  single     | "map.svg"     | "key.svg"
+  set        | "maps.html"   | "keys.html"
+}
+
+fn saved(sheets: Sheets) -> (Text, Text) {
   (
-    read_file("map.svg") else panic("there's no map"),
-    read_file("key.svg") else panic("there's no key"),
+    read_file(sheets.map_file) else panic("there's no map"),
+    read_file(sheets.key_file) else panic("there's no key"),
   )
 }
 
@@ -143,7 +150,7 @@ test "on the sheets that are saved without a seed, no guess is a good one" with 
   with_fixed_luck(() => {
     maps = List.filled_by(800, _ => {
       expect run_command("--level medium -o map.svg --key key.svg") == CommandResult {}
-      (map, its_key) = saved_sheets()
+      (map, its_key) = saved(:single)
       read_sheets(map, its_key)
     })
 
@@ -155,20 +162,13 @@ test "both saved sheets are those of the seed in the map's corner" with scenario
   command = "--level {each(Level.all).name} -o map.svg --key key.svg"
   with_tool(() => {
     expect run_command(command) == CommandResult {}
-    first = saved_sheets()
+    first = saved(:single)
     expect run_command("{command} --seed {first_piece(first.0, ">Seed ", ",")}") == CommandResult {}
-    expect saved_sheets() == first
+    expect saved(:single) == first
   })
 }
 
 const class_command = "--class class.txt -o maps.html --key keys.html"
-
-fn saved_set() -> (Text, Text) {
-  (
-    read_file("maps.html") else panic("there are no maps"),
-    read_file("keys.html") else panic("there are no keys"),
-  )
-}
 
 fn numbered_students(count: Size) -> Text {
   List.filled_by(count, i => "Student {i + 1}\n").join("")
@@ -178,7 +178,7 @@ test "a class's maps are printed or saved, and its keys are saved" with scenario
   with_tool(() => {
     write_file("class.txt", "Lee, Ann: Hard\nBen\nCara: easy\nBen\n")
     expect run_command("{class_command} --seed 2027") == CommandResult {}
-    (maps, keys) = saved_set()
+    (maps, keys) = saved(:set)
     for file in [maps, keys] {
       expect pieces(file, ">Name: ", "<") == ["Lee, Ann", "Ben", "Cara", "Ben"]
       expect pieces(file, ">Seed ", "<")
@@ -200,14 +200,14 @@ test "a set is made again from the seed that was picked for it" with scenarios {
     )
     command = "{class_command} --level easy"
     expect run_command(command) == CommandResult {}
-    first = saved_set()
+    first = saved(:set)
     expect pieces(first.0, ">Seed ", "<").map(edition => copy edition.cut(' ').1 else "")
       == ["easy", "medium", "easy", "hard"]
 
     set_seed = first_piece(first.1, "Set's seed: ", "<")
     expect set_seed.to_int() is some(number) and number < 1_000_000
-    expect run_command(command) == CommandResult {} and saved_set() != first
-    expect run_command("{command} --seed {set_seed}") == CommandResult {} and saved_set() == first
+    expect run_command(command) == CommandResult {} and saved(:set) != first
+    expect run_command("{command} --seed {set_seed}") == CommandResult {} and saved(:set) == first
   })
 }
 
@@ -216,7 +216,7 @@ test "a list may have 200 students" with scenarios {
   with_tool(() => {
     write_file("class.txt", numbered_students(200))
     expect run_command("{class_command} --level easy --seed 4294967295") == CommandResult {}
-    (maps, keys) = saved_set()
+    (maps, keys) = saved(:set)
     names = List.filled_by(200, i => "Student {i + 1}")
     for file in [maps, keys] { expect pieces(file, ">Name: ", "<") == names }
   })
@@ -292,7 +292,7 @@ test "whichever step the disk fails at, both files are saved or neither is" with
   with_tool(() => {
     write_file("class.txt", "Ann\n")
     expect run_command("{command} -o map.svg --key key.svg") == CommandResult {}
-    (new_map, new_key) = saved_sheets()
+    (new_map, new_key) = saved(:single)
 
     var step = 0
     while main_host().edit_disk(disk => disk.failing_calls.is_empty()) {
@@ -325,7 +325,7 @@ test "if the disk goes on failing, the old map outlasts its key, and a changed f
       main_host().edit_disk(disk => disk.failing_changes.clear())
       if ended.exit_code == 0 { break }
 
-      (map, its_key) = saved_sheets()
+      (map, its_key) = saved(:single)
       expect ended.exit_code == 1
       expect ended.stderr.contains("couldn't be put back") == (its_key != "Last week")
       if its_key == "Last week" { expect map == "Last week" } else { reports += 1 }
@@ -364,7 +364,7 @@ test "a seed on a student's line is on their row of the answer list" with scenar
   with_tool(() => {
     write_file("class.txt", list)
     expect run_command("{class_command} --seed {set_seed}") == CommandResult {}
-    expect answer_rows(saved_set().1).join("; ") == rows
+    expect answer_rows(saved(:set).1).join("; ") == rows
   })
 }
 
@@ -399,7 +399,7 @@ test "a name that looks blank is accepted, if it's not a separator or a format c
   with_tool(() => {
     write_file("class.txt", "Ann\n{name}\nBen\n")
     expect run_command("{class_command} --seed 2027") == CommandResult {}
-    expect pieces(saved_set().0, ">Name: ", "<") == ["Ann", name, "Ben"]
+    expect pieces(saved(:set).0, ">Name: ", "<") == ["Ann", name, "Ben"]
   })
 }
 
@@ -445,7 +445,7 @@ test "a latecomer who clashes is told of a way out that changes nobody else's ma
     list = "Ann: easy\nBen: easy\n"
     write_file("class.txt", list)
     expect run_command("{class_command} --seed {set_seed}") == CommandResult {}
-    handed_out = saved_set()
+    handed_out = saved(:set)
 
     // The set's seed, each map's, and one that may have a neighbour's answer.
     taken = pieces(handed_out.0, ">Seed ", ",")
@@ -458,7 +458,7 @@ test "a latecomer who clashes is told of a way out that changes nobody else's ma
       write_file("late.txt", "Cara: easy {seed}\n")
       late = run_command("--class late.txt --key late.html")
       expect late.exit_code == 0 and late.stdout.contains(">Seed {seed}, easy<")
-      expect saved_set() == handed_out
+      expect saved(:set) == handed_out
     }
   })
 }
@@ -470,12 +470,12 @@ test "without --seed, it picks one that suits the kept maps, and shows it" with 
     command = "{class_command} --level easy"
     for _ in 0..20 {
       expect run_command(command) == CommandResult {}
-      first = saved_set()
+      first = saved(:set)
       rows = answer_rows(first.1)
       expect rows[2..4] == ["3 Cara easy 375 K", "4 Dev easy 27 H"] and rows[6] == "7 Gus easy 0 C"
 
       set_seed = first_piece(first.1, "Set's seed: ", "<")
-      expect run_command("{command} --seed {set_seed}") == CommandResult {} and saved_set() == first
+      expect run_command("{command} --seed {set_seed}") == CommandResult {} and saved(:set) == first
     }
   })
 }

@@ -2,10 +2,9 @@
 // printed no longer give their keys, so mend the code and leave these values as they are.
 import codec
 import sha256
-import ./dealing
+import ./dealing { class_of }
 import ./geometry { Point }
 import ./puzzle { Puzzle }
-import ./roster { Student }
 import ./search { Level, make_puzzle }
 import ./seating { Seating }
 
@@ -110,8 +109,7 @@ test "two hundred seeds keep their puzzles on each level" {
 
 // Returns each student's seed and answer.
 fn dealt(set_seed: u32, levels: [Level]) -> Text {
-  class = List.filled_by(levels.size, i => Student { name: "Ann", level: levels[i], line: i + 1 })
-  handouts = dealing.deal(set_seed, Seating(class))
+  handouts = dealing.deal(set_seed, Seating(class_of(levels)))
   handouts.map(handout => "{handout.seed} {handout.puzzle.answer().letter}").join(", ")
 }
 

@@ -1,3 +1,4 @@
+import ./guesses { loneliness }
 import ./samples { at, oak }
 
 table clue_count(level: Level) -> Int {
@@ -50,9 +51,7 @@ test "neither the loneliest spot nor the most crowded is a good guess" {
   var lonely_wins = 0, crowded_wins = 0
   for seed in 0..300 {
     puzzle = make_puzzle(u32(seed), level)
-    gaps = puzzle.spots.map(
-      spot => puzzle.spots.map(other => spot.at.squared_distance(other.at)).sorted()[..3].sum()
-    )
+    gaps = puzzle.spots.map(spot => loneliness(spot, puzzle.spots))
     if gaps.find_max_by(gap => gap) == puzzle.bone { lonely_wins += 1 }
     if gaps.find_min_by(gap => gap) == puzzle.bone { crowded_wins += 1 }
   }
