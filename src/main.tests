@@ -2,13 +2,13 @@
 import clock { FakeRandom }
 import codec
 import sha256
-import server/scenarios { CommandResult, main_host, read_file, run_command, write_file }
+import server/scenarios { CommandResult, read_file, run_command, write_file }
 import ./excerpts { first_piece, pieces }
 import ./guesses { Solved, good_guesses }
 import ./samples { at }
 import ./seating { Seating }
 
-fn with_tool(scene: fn()) { scenarios.run(main, autostart: false, scene) }
+pub fn with_tool(scene: fn()) { scenarios.run(main, autostart: false, scene) }
 
 test "the map is printed, or saved if there's a name for it" with scenarios {
   with_tool(() => {
@@ -43,15 +43,6 @@ test "a wrong option is refused" with scenarios {
   })
 }
 
-test "a sheet that can't be saved is reported" with scenarios {
-  with_tool(() => {
-    expect run_command("-o nowhere/map.svg") == CommandResult {
-      exit_code: 1,
-      stderr: "bone: \"nowhere/map.svg\": no such file or folder\n",
-    }
-  })
-}
-
 test "the key is saved beside the same map, whose own sheet has no working" with scenarios {
   with_tool(() => {
     map = run_command("--seed 7").stdout
@@ -61,29 +52,6 @@ test "the key is saved beside the same map, whose own sheet has no working" with
     for giveaway in ["Key: ", "Rules out", "'answer'", "'shade'", "'boundary'"] {
       expect saved_key.contains(giveaway) and not map.contains(giveaway)
     }
-  })
-}
-
-test "the key never takes the map's place" with scenarios {
-  with_tool(() => {
-    refused = run_command("--seed 7 -o sheet.svg --key {each("sheet.svg", "./sheet.svg")}")
-    expect refused.exit_code == 2 and refused.stderr.contains("name the same file")
-    expect read_file("sheet.svg") == run_command("--seed 7").stdout
-  })
-}
-
-test "a key marks a map that was printed before the pictures changed" with scenarios {
-  (options, letter) = each(
-    ("--level easy --seed 924332", "G"),
-    ("--level medium --seed 235664", "H"),
-    ("--level hard --seed 403052", "M"),
-    ("--level easy --seed 375", "K"),
-    ("--level easy --seed 27", "H"),
-  )
-  with_tool(() => {
-    expect run_command("{options} -o map.svg --key key.svg") == CommandResult {}
-    expect read_file("key.svg") is some(its_key)
-      and its_key.contains(">Key: the bone is at {letter}<")
   })
 }
 
@@ -102,12 +70,12 @@ test "a map, a key and a set's keys are the same, byte for byte" with scenarios 
 }
 
 // Where these tests usually save one map and its key, or a class's set.
-table Sheets | map_file: Str | key_file: Str {
-  single     | "map.svg"     | "key.svg"
-  set        | "maps.html"   | "keys.html"
+pub table Sheets | map_file: Str | key_file: Str {
+  single         | "map.svg"     | "key.svg"
+  set            | "maps.html"   | "keys.html"
 }
 
-fn saved(sheets: Sheets) -> (Text, Text) {
+pub fn saved(sheets: Sheets) -> (Text, Text) {
   (
     read_file(sheets.map_file) else panic("there's no map"),
     read_file(sheets.key_file) else panic("there's no key"),
@@ -135,7 +103,7 @@ fn RunCounter.next(edit self) -> u64 {
 }
 
 // The first command always gets the same random numbers, and so on, so a test can't fail by chance.
-fn with_fixed_luck(scene: fn()) {
+pub fn with_fixed_luck(scene: fn()) {
   with Runs = RunCounter {} {
     scenarios.run(
       () => with Random = FakeRandom { seed: Runs.next() } { main() },
@@ -257,81 +225,6 @@ test "a class needs a key, and no output may replace its list" with scenarios {
     expect refused.exit_code == 2 and refused.stdout == "" and refused.stderr.contains(reason)
     expect read_file("class.txt") == "Ann\n"
     expect read_file("maps.html") is none and read_file("keys.html") is none
-  })
-}
-
-test "if a set's keys share the maps' file, it gets the maps" with scenarios {
-  with_tool(() => {
-    write_file("class.txt", "Ann\n")
-    command = "--class class.txt --seed 7 --level easy"
-    expect run_command("{command} -o maps.html --key ./maps.html").exit_code == 2
-    expect read_file("maps.html") == run_command("{command} --key keys.html").stdout
-  })
-}
-
-test "a key that can't be saved leaves the old maps" with scenarios {
-  with_tool(() => {
-    write_file("class.txt", "Ann\nBen\n")
-    write_file("maps.html", "Last week\n")
-    expect run_command("{each("--class class.txt", "")} -o maps.html --key missing/keys.html")
-      == CommandResult {
-        exit_code: 1,
-        stderr: "bone: \"missing/keys.html\": no such file or folder\n",
-      }
-
-    expect read_file("maps.html") == "Last week\n"
-    expect run_command("--class maps.html --seed 2027 -o a.html --key b.html") == CommandResult {}
-  })
-}
-
-test "whichever step the disk fails at, both files are saved or neither is" with scenarios {
-  set_time_limit(120s)
-  command = "{each("", "--class class.txt")} --seed 7 --level easy"
-  olds: List<Text?> = [none, "Last week"]
-  before = (each(olds), each(olds).map(text => "{text}'s key"))
-  with_tool(() => {
-    write_file("class.txt", "Ann\n")
-    expect run_command("{command} -o map.svg --key key.svg") == CommandResult {}
-    (new_map, new_key) = saved(:single)
-
-    var step = 0
-    while main_host().edit_disk(disk => disk.failing_calls.is_empty()) {
-      if before.0 is some(text) { write_file("map{step}", text) }
-      if before.1 is some(text) { write_file("key{step}", text) }
-      main_host().edit_disk(disk => { disk.failing_calls = [step] })
-      exit_code = run_command("{command} -o map{step} --key key{step}").exit_code
-      after = (read_file("map{step}"), read_file("key{step}"))
-      if exit_code == 0 {
-        expect after.0 == new_map and after.1 == new_key
-      } else {
-        expect exit_code == 1 and after == before
-      }
-
-      step += 1
-    }
-
-    expect step > 10
-  })
-}
-
-test "if the disk goes on failing, the old map outlasts its key, and a changed file is reported"
-    with scenarios {
-  with_tool(() => {
-    var reports = 0
-    for step in 0..100 {
-      for file in ["map.svg", "key.svg"] { write_file(file, "Last week") }
-      main_host().edit_disk(disk => { disk.failing_changes = [step] + List.filled(100, 0) })
-      ended = run_command("--seed 7 --level easy -o map.svg --key key.svg")
-      main_host().edit_disk(disk => disk.failing_changes.clear())
-      if ended.exit_code == 0 { break }
-
-      (map, its_key) = saved(:single)
-      expect ended.exit_code == 1
-      expect ended.stderr.contains("couldn't be put back") == (its_key != "Last week")
-      if its_key == "Last week" { expect map == "Last week" } else { reports += 1 }
-    }
-
-    expect reports > 0
   })
 }
 

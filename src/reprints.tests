@@ -2,8 +2,10 @@
 // printed no longer give their keys, so mend the code and leave these values as they are.
 import codec
 import sha256
+import server/scenarios { CommandResult, read_file, run_command }
 import ./dealing { class_of }
 import ./geometry { Point }
+import ./main { with_tool }
 import ./puzzle { Puzzle }
 import ./search { Level, make_puzzle }
 import ./seating { Seating }
@@ -121,4 +123,19 @@ test "a full class's set keeps its maps, on every level" {
   set_time_limit(120s)
   levels = List.filled_by(200, i => Level.all[i % 3])
   expect codec.hex(sha256.sha256(dealt(4_294_967_295, levels))[..8]) == "7d7abfbab16803c1"
+}
+
+test "a key marks a map that was printed before the pictures changed" with scenarios {
+  (options, letter) = each(
+    ("--level easy --seed 924332", "G"),
+    ("--level medium --seed 235664", "H"),
+    ("--level hard --seed 403052", "M"),
+    ("--level easy --seed 375", "K"),
+    ("--level easy --seed 27", "H"),
+  )
+  with_tool(() => {
+    expect run_command("{options} -o map.svg --key key.svg") == CommandResult {}
+    expect read_file("key.svg") is some(its_key)
+      and its_key.contains(">Key: the bone is at {letter}<")
+  })
 }
