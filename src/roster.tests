@@ -1,3 +1,8 @@
+import server/scenarios { CommandResult, read_file, run_command, write_file }
+import ./class_set { class_command, expect_refusal, numbered_students }
+import ./excerpts { pieces }
+import ./main { saved, with_tool }
+
 fn student(name: Str, level: Level, line: Int = 1) -> Student { Student { name, level, line } }
 
 test "students keep their order, and may share a name" {
@@ -115,4 +120,55 @@ test "any bytes are either refused, or give names that keep the rules" (list: Li
     expect list.contains(each_one.name) and each_one.name != ""
     expect each_one.name.bytes.all(byte => byte >= ' ' and byte != ':')
   }
+}
+
+// The rest run the real command, to see what the teacher is told.
+
+test "a list that's missing or bad is named, and nothing is written" with scenarios {
+  cases: List<(Text?, Int, Text)> = [
+    (none, 1, "\"class.txt\": no such file or folder"),
+    ("", 2, "class.txt: a list has 1 to 200 students, and this has 0"),
+    (numbered_students(201), 2, "class.txt: a list has 1 to 200 students, and this has 201"),
+    ("{"W".repeat(40)}\n{"W".repeat(41)}\n", 2, "class.txt: line 2: a name has 1 to 40 characters"),
+    (
+      "Ann\n\nBen: hrad\nCara\n",
+      2,
+      "class.txt: line 3: a colon has to be followed by easy, medium or hard",
+    ),
+  ]
+  (list, exit_code, reason) = each(cases)
+  with_tool(() => {
+    if list is some(text) { write_file("class.txt", text) }
+    expect run_command(each(class_command, "--class class.txt --key keys.html"))
+      == CommandResult { exit_code, stderr: "bone: {reason}\n" }
+    expect read_file("maps.html") is none and read_file("keys.html") is none
+  })
+}
+
+test "a seed with no level, a bad seed or more words make a bad line" with scenarios {
+  bad_seed = "a level can only be followed by a seed, in digits, from 0 to 4294967295"
+  no_level = "a colon has to be followed by easy, medium or hard"
+  with_tool(() => {
+    expect_refusal("Ann\n\nBen: hard 4294967296\n", "", "line 3: {bad_seed}")
+    expect_refusal("Ann\nBen: 403052\n", "", "line 2: {no_level}")
+    expect_refusal("Ann\nBen\nCara\nDev: easy -27\n", "", "line 4: {bad_seed}")
+    expect_refusal("Ann\nBen: hard 403052 again\n", "", "line 2: {bad_seed}")
+  })
+}
+
+test "a line that only looks blank is a bad line" with scenarios {
+  list = "Ann\n \t\n{each("\u{a0}", "\u{200b}", "\u{3000}", "\u{a0}\u{200b}")}\nBen\n"
+  reason =
+    "line 3: this name is invisible, so type one in. Removing the line can change the maps below it"
+  with_tool(() => expect_refusal(list, "--seed 2027", reason))
+}
+
+test "a name that looks blank is accepted, if it's not a separator or a format character"
+    with scenarios {
+  name = each("\u{3164}", "\u{2800}", "\u{fe0f}")
+  with_tool(() => {
+    write_file("class.txt", "Ann\n{name}\nBen\n")
+    expect run_command("{class_command} --seed 2027") == CommandResult {}
+    expect pieces(saved(:set).0, ">Name: ", "<") == ["Ann", name, "Ben"]
+  })
 }
