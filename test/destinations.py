@@ -2,13 +2,15 @@
 """Sends the two sheets to every pair of names, where standard output is one of the files too.
 
 The map always arrives. The program exits with 0 just if the key does, and with 2 if they'd share.
-A class's two files go the same way, and neither replaces its list by any name.
+Either sheet can also go down a pipe. A class's two files go the same way, and neither replaces its
+list by any name.
 """
 import itertools
 import os
 import subprocess
 import tempfile
 from pathlib import Path
+from subprocess import PIPE
 
 COMMAND = [os.environ["PROGRAM"], "--seed", "7", "--level", "easy"]
 LIST = Path("class.txt").resolve()
@@ -27,8 +29,7 @@ FILES = {
 }
 
 
-def check_pairs(command):
-    subprocess.run([*command, "-o", "map.svg", "--key", "key.svg"], check=True)
+def check_pairs(command, its_map, its_key):
     for out, key in itertools.product([None, *FILES], FILES):
         options = [*(["-o", out] if out else []), "--key", key]
         with tempfile.TemporaryDirectory(dir=".") as name:
@@ -37,13 +38,24 @@ def check_pairs(command):
             for target in ["old.svg", "new.svg"]:
                 (folder / f"link-to-{target}").symlink_to(target)
             with open(folder / "printed.svg", "wb") as printed:
-                status = subprocess.run([*command, *options], cwd=folder, stdout=printed).returncode
+                ended = subprocess.run([*command, *options], cwd=folder, stdout=printed, stderr=PIPE)
 
             map_file, key_file = folder / FILES[out or "/dev/stdout"], folder / FILES[key]
-            assert status == (2 if map_file == key_file else 0), f"{options} exited with {status}"
-            assert map_file.read_bytes() == Path("map.svg").read_bytes(), options
-            if status == 0:
-                assert key_file.read_bytes() == Path("key.svg").read_bytes(), options
+            assert ended.returncode == (2 if map_file == key_file else 0), ended
+            assert map_file.read_bytes() == its_map, options
+            if ended.returncode == 0:
+                assert key_file.read_bytes() == its_key, options
+            elif out:
+                assert b"--out and --key name the same file" in ended.stderr, ended
+            else:
+                assert b"--key names the file that the map is printed to" in ended.stderr, ended
+
+
+def check_pipes(command, its_map, its_key):
+    assert subprocess.check_output([*command, "--key", "beside-pipe"]) == its_map
+    assert Path("beside-pipe").read_bytes() == its_key
+    assert subprocess.check_output([*command, "-o", "beside-pipe", "--key", "/dev/stdout"]) == its_key
+    assert Path("beside-pipe").read_bytes() == its_map
 
 
 def check_list_is_kept(name):
@@ -54,8 +66,11 @@ def check_list_is_kept(name):
 
 
 LIST.write_text("Ann\nBen\n")
-check_pairs(COMMAND)
-check_pairs(CLASS_COMMAND)
+for command in [COMMAND, CLASS_COMMAND]:
+    subprocess.run([*command, "-o", "map.svg", "--key", "key.svg"], check=True)
+    sheets = Path("map.svg").read_bytes(), Path("key.svg").read_bytes()
+    check_pairs(command, *sheets)
+    check_pipes(command, *sheets)
 
 Path("link.txt").symlink_to(LIST)
 Path("folder").mkdir()
