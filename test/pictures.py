@@ -9,15 +9,13 @@ import re
 import subprocess
 import xml.etree.ElementTree as ElementTree
 
+from student import numbers
+
 LANDMARKS = {"oak", "apple tree", "cherry tree", "pine", "shed", "kennel", "birdbath"}
 
 # Anything else, such as dashes or a scale, could make a dot that this script wouldn't see.
 ATTRIBUTES = set("transform fill stroke stroke-width stroke-linejoin d cx cy r".split())
 ARGUMENT_COUNTS = dict(M=2, L=2, H=1, V=1, Q=4, T=2, A=7)
-
-
-def numbers(text):
-    return [float(number) for number in re.findall(r"-?[\d.]+", text)]
 
 
 def grey(colour):

@@ -10,7 +10,8 @@ import sys
 import zlib
 from pathlib import Path
 
-PROGRAM = os.environ["PROGRAM"]
+from classes import PROGRAM, make_set, write_list
+
 PAPERS = {"A4": (210, 297), "US Letter": (215.9, 279.4)}
 NAMES = [
     *["I", "Jeff", "Mary   Ann", '<b>Tom</b> & "Jo"', "Maximiliana Featherstonehaugh-Cholmondel"],
@@ -76,12 +77,6 @@ class Browser:
         self.process.wait()
 
 
-def make_set(lines):
-    Path("class.txt").write_text("\n".join(lines), "utf-8")
-    options = ["--level", "easy", "--seed", "1", "-o", "maps.html", "--key", "keys.html"]
-    subprocess.run([PROGRAM, "--class", "class.txt", *options], check=True)
-
-
 def sheets_by_page(pdf):
     """Returns, for each page, the top, width and height of each sheet on it, in millimetres."""
     pages = []
@@ -99,14 +94,15 @@ def sheets_by_page(pdf):
     return pages
 
 
-def check_pages(browser, lines, list_pages):
+def check_pages(browser, names, list_pages):
     """After the answer list, every page has one whole sheet, at full size."""
-    make_set(lines)
+    write_list((name, "easy", "") for name in names)
+    make_set(1)
     for name, first in [("maps.html", 0), ("keys.html", list_pages)]:
         browser.open(name)
         for paper, size in PAPERS.items():
             found = sheets_by_page(browser.print(*size))
-            assert found == [[]] * first + [[[0, 210, 279]]] * len(lines), (name, paper, found)
+            assert found == [[]] * first + [[[0, 210, 279]]] * len(names), (name, paper, found)
 
 
 # For each sheet: its name as it's shown, that name's box, and the box of every other mark.
@@ -206,13 +202,15 @@ try:
     check_pages(browser, ["ш" * 40] * 71, list_pages=3)
 
     # A hard key has the least room for a name.
-    make_set(f"{name}: hard" for name in NAMES)
+    write_list((name, "hard", "") for name in NAMES)
+    make_set(1)
     check_names(browser)
     check_keys_look_the_same(browser)
 
     # Each of these has a short line with a spot beside it.
     for edition in ["medium 426400", "medium 876398", "medium 428843", "medium 220356", "easy 346892"]:
-        make_set([f"Ann: {edition}"])
+        write_list([("Ann", *edition.split())])
+        make_set(1)
         check_marks_are_whole(browser)
 finally:
     browser.close()

@@ -7,9 +7,9 @@ import os
 import re
 import subprocess
 
-import sets
+from classes import PROGRAM, ROW, make_set, write_list
 
-COMMAND = [sets.PROGRAM, "--class", "class.txt", "-o", "maps.html", "--key", "keys.html"]
+COMMAND = [PROGRAM, "--class", "class.txt", "-o", "maps.html", "--key", "keys.html"]
 
 
 def seconds_used():
@@ -17,7 +17,7 @@ def seconds_used():
 
 
 def check_refusal(seeds, reason, limit):
-    sets.write_list(("Ann", "hard", seed) for seed in seeds)
+    write_list(("Ann", "hard", seed) for seed in seeds)
     for options in [["--seed", "1"], []]:
         start = seconds_used()
         ended = subprocess.run([*COMMAND, *options], capture_output=True, text=True)
@@ -25,10 +25,10 @@ def check_refusal(seeds, reason, limit):
         assert seconds_used() - start < limit, f"it took too long to say that {reason}"
 
 
-sets.write_list([("Ann", "hard", "")] * 200)
-_, keys = sets.make_set(2027)
+write_list([("Ann", "hard", "")] * 200)
+_, keys = make_set(2027)
 whole_set = seconds_used()
-*_, seeds, answers = zip(*re.findall(sets.ROW, keys))
+*_, seeds, answers = zip(*re.findall(ROW, keys))
 
 # Of the first hundred, one has the same answer as line 198. Its own line gives no seed.
 alike = seeds[answers.index(answers[197], 0, 100)]
