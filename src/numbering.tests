@@ -12,10 +12,12 @@ test "each line has its number, unless it only clips a corner" (seed: u32, level
   expect_lines_numbered(make_puzzle(seed, level))
 }
 
-test "a short line with a spot beside it still has its number" {
-  for seed in [426400, 876398, 428843, 220356] {
-    expect_lines_numbered(make_puzzle(u32(seed), :medium))
-  }
+const short_lines: Str = embed "../test/short_lines.txt"
 
-  expect_lines_numbered(make_puzzle(346892, :easy))
+test "a short line with a spot beside it still has its number" {
+  edition = each(short_lines.lines().filter(line => not line.starts_with("#")))
+  [name, digits] = edition.words().list() else panic("a line has a level and a seed")
+  level = Level.from_name(name) else panic("that isn't a level")
+  seed = digits.to_int() else panic("that isn't a seed")
+  expect_lines_numbered(make_puzzle(u32(seed), level))
 }

@@ -11,6 +11,7 @@ import zlib
 from pathlib import Path
 
 from classes import PROGRAM, make_set, write_list
+from student import SHORT_LINES
 
 PAPERS = {"A4": (210, 297), "US Letter": (215.9, 279.4)}
 NAMES = [
@@ -207,9 +208,8 @@ try:
     check_names(browser)
     check_keys_look_the_same(browser)
 
-    # Each of these has a short line with a spot beside it.
-    for edition in ["medium 426400", "medium 876398", "medium 428843", "medium 220356", "easy 346892"]:
-        write_list([("Ann", *edition.split())])
+    for level, seed in SHORT_LINES:
+        write_list([("Ann", level, seed)])
         make_set(1)
         check_marks_are_whole(browser)
 finally:

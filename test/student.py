@@ -14,13 +14,25 @@ import os
 import re
 import subprocess
 import xml.etree.ElementTree as ElementTree
+from pathlib import Path
 
-# On the hard level, seeds 1266 and 2102 have two bisectors that meet on the garden's edge.
-# The next three have a short arm of a quarter turn, with little room for its number.
-# The three after those have a spot that a wide path would put in doubt.
-SEEDS = [*range(100), 1266, 2102, 412389, 871616, 947647, 924332, 235664, 403052, 2**32 - 1]
-# On medium, or on easy for the last, a line cuts off a corner that has a spot beside it.
-SEEDS += [426400, 876398, 428843, 220356, 346892]
+# Each of these seeds makes an awkward map on one level, and is tried on all three.
+BISECTORS_MEET_ON_THE_EDGE = [1266, 2102]
+QUARTER_TURN_HAS_A_SHORT_ARM = [412389, 871616, 947647]
+WIDE_PATH_PUTS_A_SPOT_IN_DOUBT = [924332, 235664, 403052]
+SHORT_LINES = [
+    line.split()
+    for line in Path(__file__).with_name("short_lines.txt").read_text().splitlines()
+    if not line.startswith("#")
+]
+SEEDS = [
+    *range(100),
+    2**32 - 1,
+    *BISECTORS_MEET_ON_THE_EDGE,
+    *QUARTER_TURN_HAS_A_SHORT_ARM,
+    *WIDE_PATH_PUTS_A_SPOT_IN_DOUBT,
+    *(int(seed) for _, seed in SHORT_LINES),
+]
 BASICS = ["circle", "bisector", "parallel"]
 LEVELS = {
     "easy": (BASICS, "ABCDEFGHJK"),
