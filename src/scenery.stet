@@ -26,6 +26,7 @@ pub fn foreground(plan: Garden) -> Html {
 // A cross reaches this far east, west, north and south of its spot.
 const cross_arm = 11
 const cross_stroke = 4
+const cross_outline: Text = "M -{cross_arm} -{cross_arm} L {cross_arm} {cross_arm} M -{cross_arm} {cross_arm} L {cross_arm} -{cross_arm}"
 
 // The middle of a spot's letter is this far east and north of its cross.
 const letter_east = 30
@@ -42,11 +43,10 @@ const letter_baseline = 12
 const name_baseline = 10
 
 pub fn spot(marked: Spot, colour: Str) -> Html {
-  (low, high) = (-cross_arm, cross_arm)
   letter = label("{marked.letter}", y: letter_baseline - letter_north, size: 36)
   """
     <g class='spot' transform='translate({marked.at.x} {marked.at.y})' fill='{colour}'>
-    <path d='M {low} {low} L {high} {high} M {low} {high} L {high} {low}' stroke='{colour}' stroke-width='{cross_stroke}'/>
+    <path d='{cross_outline}' stroke='{colour}' stroke-width='{cross_stroke}'/>
     <g transform='translate({letter_east} 0)' font-weight='bold'>{letter}</g>
     </g>
     """
