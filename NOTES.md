@@ -17,13 +17,13 @@ There are none.
 7. The student's map doesn't give the answer away, and a set's file of maps holds no answer, and not
    the set's seed. When the program picks the seed, none of these guesses wins more than twice as
    often as a blind one, on the sheets that it really writes: a letter, or one place when the spots
-   are ranked from the north, the middle or the edge, or by loneliness. In a set, that holds at every
-   place whose line gives no seed, even beside kept maps or if the set's seed is made up. Other
-   guesses may do better, since rule 8 outranks better odds.
+   are ranked from the north, the middle or the edge, or by loneliness. In a set, that holds at
+   every place whose line gives no seed, even beside kept maps or if the set's seed is made up.
+   Other guesses may do better, since rule 8 outranks better odds.
 8. A key that's made today marks a map that any version printed. The same seed and level always give
    the same garden, dots, black lines, spots, letters, clues and answer, though pictures may change.
-   In a set that's accepted, a student's map depends only on the set's seed, and the levels and given
-   seeds down to their place. Its own seed and level make it again.
+   In a set that's accepted, a student's map depends only on the set's seed, and the levels and
+   given seeds down to their place. Its own seed and level make it again.
 9. Students one or two places apart never have the same answer, and no two students in a set have
    the same seed, whatever their levels. No map has its set's seed.
 10. A student whose line gives a seed is never handed a different map. If that would break rule 9,
