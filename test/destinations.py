@@ -10,7 +10,6 @@ import os
 import subprocess
 import tempfile
 from pathlib import Path
-from subprocess import PIPE
 
 COMMAND = [os.environ["PROGRAM"], "--seed", "7", "--level", "easy"]
 LIST = Path("class.txt").resolve()
@@ -38,7 +37,9 @@ def check_pairs(command, its_map, its_key):
             for target in ["old.svg", "new.svg"]:
                 (folder / f"link-to-{target}").symlink_to(target)
             with open(folder / "printed.svg", "wb") as printed:
-                ended = subprocess.run([*command, *options], cwd=folder, stdout=printed, stderr=PIPE)
+                ended = subprocess.run(
+                    [*command, *options], cwd=folder, stdout=printed, stderr=subprocess.PIPE
+                )
 
             map_file, key_file = folder / FILES[out or "/dev/stdout"], folder / FILES[key]
             assert ended.returncode == (2 if map_file == key_file else 0), ended
@@ -52,10 +53,10 @@ def check_pairs(command, its_map, its_key):
 
 
 def check_pipes(command, its_map, its_key):
-    assert subprocess.check_output([*command, "--key", "beside-pipe"]) == its_map
-    assert Path("beside-pipe").read_bytes() == its_key
-    assert subprocess.check_output([*command, "-o", "beside-pipe", "--key", "/dev/stdout"]) == its_key
-    assert Path("beside-pipe").read_bytes() == its_map
+    piped = subprocess.check_output([*command, "--key", "beside-pipe"])
+    assert piped == its_map and Path("beside-pipe").read_bytes() == its_key
+    piped = subprocess.check_output([*command, "-o", "beside-pipe", "--key", "/dev/stdout"])
+    assert piped == its_key and Path("beside-pipe").read_bytes() == its_map
 
 
 def check_list_is_kept(name):
